@@ -1,0 +1,22 @@
+# Notes
+
+## Open questions
+- **What does a zero mean when a field's default isn't zero?** SPEC.md accepts an unknown tail of zeros, and also supplies defaults. If a gain defaults to 1.0 and a new host asks for 0.0, an old plugin would see zeros, accept them and play at full volume. So each field is stored XOR its default, and zero bytes always mean "the default". The price is that a peer in another language has to do the same for any default that isn't zero, and that a published default can never change.
+- **Which bytes?** SPEC.md names no existing plugin format, so the package has its own, which README.md describes. Links are offsets inside one buffer, and not pointers.
+- **May a request be reduced by dropping a field of a required extension?** Here it may, since the receiver still knows the extension. The loss is listed and marked as required, and the sender decides.
+
+## Rules that must always hold
+1. A setting that I changed is never silently ignored. If a record that the receiver knows has anything but zeros past the fields that it knows, the call is refused.
+2. An extension that the receiver doesn't know is refused if I marked it required, and otherwise skipped.
+3. A field that the sender was too old to send reads as its default, and every other field reads as it was set.
+4. A reply changes nothing outside the records that I offered, and never writes part of a field. A refused reply changes nothing at all.
+5. The older receiver accepts a request that was reduced for it, and everything that it won't see is in the list of losses.
+6. No bytes from the other side can make reading or replying crash, hang or allocate.
+
+## Other rules
+- A size that ends inside a known field is accepted only if the field's bytes up to there are zeros. The field then counts as not sent.
+- A known extension with a nonzero unknown tail is refused even if it's optional, since the receiver would otherwise act on half of it.
+- A kind that the receiver knows may appear only once in a block. Unknown optional kinds may repeat.
+- A flag bit other than "required" is refused on any record, since it may ask for something. The required bit means nothing on the first record.
+- Bytes between records and after the last one are never read or written.
+- A float keeps its exact bits, so -0.0 is a change from a default of 0.0.
