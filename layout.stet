@@ -1,0 +1,75 @@
+// What one side knows about a kind of record: its fields, their order and their defaults.
+
+part of paramblock
+
+// Every record begins with a header of four u32s: its size, its kind, a link and flags.
+pub const header_size = 16
+
+// A record's size has to fit the u32 in its header.
+pub type RecordSize = Int where header_size <= it <= 0xffff_ffff
+
+// A field's name, type and default, before it has a place in a record.
+pub type FieldSpec { name: Text, type_name: Text, default: List<u8> }
+
+// Declares a field, whose type is that of its default, as in `field("gain", F32(1.0))`.
+pub fn field<T: Value>(name: Str, default: T) -> FieldSpec {
+  var bytes = List.filled(T.width, u8(0))
+  default.encode(T.zero, edit bytes)
+  FieldSpec { name, type_name: T.type_name(), default: bytes }
+}
+
+// One version of a kind of record. Its fields follow the header in order, with no padding.
+pub type Layout {
+  pub readonly kind: u32,
+  pub readonly name: Text,
+
+  // The size of a whole record, including its header.
+  pub readonly size: RecordSize,
+  fields: List<PlacedField>,
+}
+
+// A field that takes up the bytes `start..end` of its record.
+type PlacedField { declared: FieldSpec, start: RecordSize, end: RecordSize }
+
+// A mistake in declaring or looking up fields. In a `const`, it stops the build.
+pub type LayoutError = repeated_field(Text) | no_such_field(Text) | wrong_type(Text) | too_large
+
+// Declares the first version of a record.
+pub fn Layout.new(kind: u32, name: Str, fields: [FieldSpec]) -> Layout fails LayoutError {
+  Layout { kind, name, size: header_size, fields: [] }.followed_by(fields)
+}
+
+// Declares the next version of a record. Records grow only at the end, so this is the only way to
+// change one.
+pub fn Layout.followed_by(self, fields: [FieldSpec]) -> Layout fails LayoutError {
+  var placed = @fields, size = @size
+  for declared in fields {
+    if placed.any(other => other.declared.name == declared.name) {
+      fail LayoutError.repeated_field(declared.name)
+    }
+
+    end = RecordSize.of(size + declared.default.size) else fail LayoutError.too_large
+    placed.push(PlacedField { declared, start: size, end })
+    size = end
+  }
+
+  Layout { kind: @kind, name: @name, size, fields: placed }
+}
+
+// A handle for getting or setting a field. It works with every version of the field's record.
+pub type Field<T> {
+  pub readonly kind: u32,
+
+  // Where the field starts, counted from the start of its record's header.
+  pub readonly offset: RecordSize,
+  pub readonly default: T,
+}
+
+// Looks up a field by name. Do that once, as in `const gain = setup.field<F32>("gain")`.
+pub fn Layout.field<T: Value>(self, name: Str) -> Field<T> fails LayoutError {
+  placed = @fields.first_where(each => each.declared.name == name)
+    else fail LayoutError.no_such_field(name)
+  if placed.declared.type_name != T.type_name() { fail LayoutError.wrong_type(name) }
+
+  Field { kind: @kind, offset: placed.start, default: T.decode(placed.declared.default, T.zero) }
+}

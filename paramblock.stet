@@ -1,0 +1,5 @@
+// Size-prefixed records and chains of extensions, for audio hosts and plugins of different ages.
+
+pub module
+
+part values, layout

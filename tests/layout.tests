@@ -1,0 +1,50 @@
+import paramblock { Layout, field }
+import ./studio { setup_v1, setup_v2, rate, channels, gain, position }
+
+test "fields follow the header with no padding" {
+  expect [rate.offset, channels.offset, gain.offset, position.offset] == [16, 20, 22, 26]
+  expect setup_v1.size == 22 and setup_v2.size == 34
+  expect Layout(7, "marker", []).size == 16
+}
+
+test "a later version keeps the kind, and the earlier fields' places and defaults" {
+  later = setup_v2.field<u32>("rate")
+  expect later.kind == 1 and later.offset == 16 and later.default == 48_000
+}
+
+test "a handle has its field's default" (
+  a: u8,
+  b: u16,
+  c: u64,
+  d: i32,
+  e: Int,
+  f: F64,
+  g: [F32; 3],
+) {
+  layout = Layout(1, "all", [
+    field("a", a),
+    field("b", b),
+    field("c", c),
+    field("d", d),
+    field("e", e),
+    field("f", f),
+    field("g", g),
+  ])
+
+  expect layout.size == 16 + 1 + 2 + 8 + 4 + 8 + 8 + 12
+  expect layout.field<u8>("a").default == a
+  expect layout.field<u16>("b").default == b
+  expect layout.field<u64>("c").default == c
+  expect layout.field<i32>("d").default == d
+  expect layout.field<Int>("e").default == e
+  expect layout.field<F64>("f").default.bits() == f.bits()
+  expect layout.field<[F32; 3]>("g").default.map(x => x.bits()) == g.map(x => x.bits())
+}
+
+test "mistakes in declaring or looking up a field are refused" {
+  expect setup_v1.followed_by([field("rate", u8(0))]) fails :repeated_field("rate")
+  expect Layout(1, "twice", [field("a", 0), field("a", 0)]) fails :repeated_field("a")
+  expect setup_v1.field<F32>("gain") fails :no_such_field("gain")
+  expect setup_v2.field<u32>("gain") fails :wrong_type("gain")
+  expect setup_v2.field<[u8; 4]>("rate") fails :wrong_type("rate")
+}
