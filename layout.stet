@@ -73,3 +73,11 @@ pub fn Layout.field<T: Value>(self, name: Str) -> Field<T> fails LayoutError {
 
   Field { kind: @kind, offset: placed.start, default: T.decode(placed.declared.default, T.zero) }
 }
+
+// Returns where the last field ends that lies wholly within a record of `room` bytes.
+fn Layout.whole_fields_within(self, room: RecordSize) -> RecordSize {
+  if room >= @size { return @size }
+
+  // The answer is the start of the first field that doesn't fit.
+  @fields[@fields.partition_point(placed => placed.end <= room)].start
+}

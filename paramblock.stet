@@ -2,4 +2,4 @@
 
 pub module
 
-part values, layout
+part values, layout, chain, reading

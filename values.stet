@@ -106,3 +106,10 @@ Array<T: Value + Plain, n> is Value {
     }
   }
 }
+
+fn is_zeros(bytes: [u8]) -> Bool {
+  // With no early exit, this compiles to vector code.
+  var bits = u8(0)
+  for byte in bytes { bits |= byte }
+  bits == 0
+}

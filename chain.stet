@@ -1,0 +1,68 @@
+// The headers of a block's records, and the chain that their links make.
+
+part of paramblock
+
+// Where each u32 is in a header. The size comes first.
+const kind_offset = 4
+const link_offset = 8
+const flags_offset = 12
+
+const required_flag: u32 = 1
+
+// Why a block was refused. The first three cases hold the offset of the record that's at fault, and
+// the others hold its kind.
+pub type Refusal =
+  | truncated(Size)  // The record runs past the end of the block.
+  | bad_size(Size)   // The record is smaller than its own header.
+  | bad_link(Size)   // The link leads backward, into the record, or to where no header fits.
+  | unknown_flags(u32)
+  | wrong_root(u32)  // The first record isn't of the kind that this call takes.
+  | unknown_required(u32)
+  | repeated(u32)      // A kind that the receiver knows appears twice.
+  | unknown_tail(u32)  // Something is set in a field that the receiver is too old to know.
+  | split_field(u32)   // The record's size ends inside a field that's set.
+
+// A header that has been checked. `next` is 0 at the end of the chain.
+type Header { size: RecordSize, kind: u32, next: Size, is_required: Bool }
+
+fn read_header(block: [u8], at: Size) -> Header fails Refusal {
+  if at > block.size - header_size { fail Refusal.truncated(at) }
+  size = RecordSize.of(block.load_le32(at)) else fail Refusal.bad_size(at)
+  if size > block.size - at { fail Refusal.truncated(at) }
+
+  // Links only lead forward, so a chain can't loop, and no two records overlap.
+  next = Int(block.load_le32(at + link_offset))
+  if next != 0 and not (at + size <= next <= block.size - header_size) { fail Refusal.bad_link(at) }
+
+  // A flag from a later version may ask for something, so it can't be skipped.
+  kind = block.load_le32(at + kind_offset)
+  flags = block.load_le32(at + flags_offset)
+  if flags > required_flag { fail Refusal.unknown_flags(kind) }
+
+  Header { size, kind, next, is_required: flags == required_flag }
+}
+
+// Returns the offset of the chain's first record of this kind.
+fn find_record(block: [u8], kind: u32) -> Size? {
+  var at = 0
+  while at <= block.size - header_size {
+    if block.load_le32(at + kind_offset) == kind { return at }
+    next = Int(block.load_le32(at + link_offset))
+    if next <= at { break }
+    at = next
+  }
+
+  none
+}
+
+// Finds repeated kinds on a walk along a chain, without allocating. It has one bit for all the
+// kinds that are equal modulo 64, so the chain only has to be searched when two of those meet.
+type SeenKinds { bits: u64 = 0 }
+
+// Notes the record at `at`, and says whether an earlier record has its kind.
+fn SeenKinds.is_repeat(edit self, block: [u8], at: Size, kind: u32) -> Bool {
+  bit = u64(1) << (kind & 63)
+  may_repeat = (@bits & bit) != 0
+  @bits |= bit
+  may_repeat and find_record(block, kind) != at
+}

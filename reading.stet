@@ -1,0 +1,101 @@
+// Reading a block from a sender of any age.
+
+part of paramblock
+
+// All that a receiver understands of one call: its first record, and its extensions.
+pub type Schema { root: Layout, extensions: List<Layout> }
+
+// Two of a schema's layouts have this kind. In a `const`, that stops the build.
+pub data RepeatedKind { kind: u32 }
+
+pub fn Schema.new(root: Layout, extensions: [Layout] = []) -> Schema fails RepeatedKind {
+  var kinds = Set.of([root.kind])
+  for layout in extensions {
+    if kinds.has(layout.kind) { fail RepeatedKind { kind: layout.kind } }
+    kinds.add(layout.kind)
+  }
+
+  Schema { root, extensions: copy extensions }
+}
+
+fn Schema.layout_of(self, kind: u32) -> read Layout? {
+  if kind == @root.kind { return @root }
+  @extensions.first_where(layout => layout.kind == kind)
+}
+
+// Checks a whole block, and returns a view of it. Nothing is copied, and once this has succeeded
+// there's nothing in the block that the receiver could overlook, apart from optional extensions.
+pub fn Schema.read(self, bytes: [u8]) -> Block fails Refusal {
+  var at = 0, seen = SeenKinds {}
+  loop {
+    header = read_header(bytes, at)
+    if at == 0 and header.kind != @root.kind { fail Refusal.wrong_root(header.kind) }
+
+    if @layout_of(header.kind) is some(layout) {
+      if seen.is_repeat(bytes, at, header.kind) { fail Refusal.repeated(header.kind) }
+      layout.check_tail(bytes[at..at + header.size])
+    } else if header.is_required {
+      fail Refusal.unknown_required(header.kind)
+    }
+
+    if header.next == 0 { break }
+    at = header.next
+  }
+
+  Block { schema: self, bytes }
+}
+
+// Fails if anything is set after the last field that's both known and whole.
+fn Layout.check_tail(self, record: [u8]) fails Refusal {
+  if is_zeros(record[@whole_fields_within(record.size)..]) { return }
+  fail if record.size > @size { Refusal.unknown_tail(@kind) } else { Refusal.split_field(@kind) }
+}
+
+// A block that a schema has accepted. It borrows the block's bytes.
+pub type Block { schema: read Schema, bytes: [u8] }
+
+pub fn Block.root(self) -> Record { @record_at(0) }
+
+// Returns none if the sender left this extension out. The layout's kind has to be in the schema,
+// since no other record's tail has been checked.
+pub fn Block.extension(self, layout: Layout) -> Record? {
+  from self
+  require @schema.layout_of(layout.kind) is not none
+
+  @record_at(try find_record(@bytes, layout.kind))
+}
+
+// The kinds of the optional extensions that the schema doesn't know, in the order that they came.
+pub fn Block.skipped(self) -> List<u32> {
+  var kinds = List<u32>(), at = Int(@bytes.load_le32(link_offset))
+  while at != 0 {
+    kind = @bytes.load_le32(at + kind_offset)
+    if @schema.layout_of(kind) is none { kinds.push(kind) }
+    at = @bytes.load_le32(at + link_offset)
+  }
+
+  kinds
+}
+
+fn Block.record_at(self, at: Size) -> Record {
+  Record { kind: @bytes.load_le32(at + kind_offset), bytes: @bytes[at..at + @bytes.load_le32(at)] }
+}
+
+// One record of an accepted block.
+pub type Record { pub readonly kind: u32, bytes: [u8] }
+
+// Returns the field's value, or its default if the record is too short to hold all of it.
+pub fn Record.get<T: Value + Plain>(self, field: Field<T>) -> T {
+  require field.kind == @kind
+
+  if not @has(field) { return field.default }
+  T.decode(@bytes[field.offset..field.offset + T.width], field.default)
+}
+
+// Says whether the sender knew this field and had room for it. In a reply, that tells "the answer
+// is the default" from "there's no answer".
+pub fn Record.has<T: Value>(self, field: Field<T>) -> Bool {
+  require field.kind == @kind
+
+  field.offset + T.width <= @bytes.size
+}
