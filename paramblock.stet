@@ -2,4 +2,4 @@
 
 pub module
 
-part values, layout, chain, reading
+part values, layout, chain, reading, message

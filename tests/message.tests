@@ -1,0 +1,85 @@
+import paramblock { Field, Layout, Message, Schema, Value, field }
+import sim
+import tasks
+import ./studio { raw, old_side, new_side, setup_v1, setup_v2, rate, channels, gain }
+import ./studio { sidechain_v1, sidechain_v2, bus, label, surround }
+
+test "a message's records are linked in the order that they were added" {
+  var message = Message(setup_v1)
+  message.add(sidechain_v1, :required)
+  message.add(surround, :optional)
+  message.set(channels, 6)
+  message.set(bus, 3)
+  expect message.bytes()
+    == raw(1, [0, 0, 0, 0, 4, 0], next: 22)
+      + raw(2, [3], next: 39, flags: 1)
+      + raw(66, [0, 0, 0, 0])
+}
+
+test "an old receiver accepts a new message that sets nothing new" {
+  var message = Message(setup_v2)
+  message.set(rate, 96_000)
+  message.set(gain, 0.5)
+  message.set(gain, 1.0)
+  expect old_side.read(message.bytes()).root().get(rate) == 96_000
+}
+
+test "asking for zero isn't mistaken for asking for nothing" {
+  var message = Message(setup_v2)
+  message.set(gain, 0.0)
+  expect old_side.read(message.bytes()) fails :unknown_tail(1)
+  expect new_side.read(message.bytes()).root().get(gain) == 0.0
+}
+
+test "a blank block has every record of its schema, with every default" {
+  expect old_side.blank() == raw(1, [0, 0, 0, 0, 0, 0], next: 22) + raw(2, [0])
+  blank = new_side.blank()
+  expect (try new_side.read(blank).extension(sidechain_v2)).get(label) == [u8(' '); 8]
+}
+
+test "setting a field that has nowhere to go panics, and isn't dropped" {
+  sim.allow_panics(2)
+  expect tasks.isolated(() => set_in_first_version(gain, 0.5)) fails tasks.StopReport { .. }
+  expect tasks.isolated(() => set_in_first_version(bus, 1)) fails tasks.StopReport { .. }
+  expect tasks.isolated(() => set_in_first_version(rate, 1)) succeeds
+}
+
+fn set_in_first_version<T: Value>(handle: Field<T>, value: T) {
+  var message = Message(setup_v1)
+  message.set(handle, value)
+}
+
+fn sent_and_read<T: Value + Plain>(default: T, value: T) -> T {
+  layout = Layout(1, "one", [field("before", u8(1)), field("it", default), field("after", u8(2))])
+  handle = layout.field<T>("it")
+  var message = Message(layout)
+  message.set(handle, value)
+  schema = Schema(layout)
+  schema.read(message.bytes()).root().get(handle)
+}
+
+test "an integer reads as it was set" (
+  a: (u8, u8),
+  b: (u16, u16),
+  c: (u32, u32),
+  d: (u64, u64),
+  e: (i32, i32),
+  f: (Int, Int),
+) {
+  expect sent_and_read(a.0, a.1) == a.1
+  expect sent_and_read(b.0, b.1) == b.1
+  expect sent_and_read(c.0, c.1) == c.1
+  expect sent_and_read(d.0, d.1) == d.1
+  expect sent_and_read(e.0, e.1) == e.1
+  expect sent_and_read(f.0, f.1) == f.1
+}
+
+test "a float or an array reads as it was set" (
+  a: (F32, F32),
+  b: (F64, F64),
+  c: ([u16; 3], [u16; 3]),
+) {
+  expect sent_and_read(a.0, a.1).bits() == a.1.bits()
+  expect sent_and_read(b.0, b.1).bits() == b.1.bits()
+  expect sent_and_read(c.0, c.1) == c.1
+}
