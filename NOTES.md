@@ -20,3 +20,5 @@
 - A flag bit other than "required" is refused on any record, since it may ask for something. The required bit means nothing on the first record.
 - Bytes between records and after the last one are never read or written.
 - A float keeps its exact bits, so -0.0 is a change from a default of 0.0.
+- A reply is refused if the caller marked a record required and the answer lacks it, or the answer marks one required and the caller didn't offer it. A record that's offered but too short gives a trimmed reply, even if it's required.
+- A reply keeps the caller's flags, and leaves the bytes past its last whole field as they were.

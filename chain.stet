@@ -21,6 +21,7 @@ pub type Refusal =
   | repeated(u32)      // A kind that the receiver knows appears twice.
   | unknown_tail(u32)  // Something is set in a field that the receiver is too old to know.
   | split_field(u32)   // The record's size ends inside a field that's set.
+  | not_offered(u32)   // A reply has a required extension that the caller left no room for.
 
 // A header that has been checked. `next` is 0 at the end of the chain.
 type Header { size: RecordSize, kind: u32, next: Size, is_required: Bool }

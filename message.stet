@@ -46,6 +46,12 @@ fn Message.record_of(self, kind: u32) -> read PlacedRecord? {
   @records.first_where(record => record.layout.kind == kind)
 }
 
+fn Message.bytes_of(self, record: PlacedRecord) -> [u8] {
+  from self
+
+  @block[record.at..record.at + record.layout.size]
+}
+
 // A block with each of the schema's records at its full size, and nothing set. It serves both as
 // the space to offer for a reply, and as a description of what this side understands.
 pub fn Schema.blank(self) -> List<u8> {
