@@ -22,3 +22,5 @@
 - A float keeps its exact bits, so -0.0 is a change from a default of 0.0.
 - A reply is refused if the caller marked a record required and the answer lacks it, or the answer marks one required and the caller didn't offer it. A record that's offered but too short gives a trimmed reply, even if it's required.
 - A reply keeps the caller's flags, and leaves the bytes past its last whole field as they were.
+- Dropping a field that has its default isn't a loss. Dropping an extension always is, since its presence may be the request.
+- A receiver's description is checked as an offer is, so one that marks an extension required refuses a request without it.
