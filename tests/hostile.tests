@@ -1,0 +1,168 @@
+// Blocks that no honest sender would make, against a plain reader and replier that follow
+// README.md.
+
+import paramblock { Message }
+import ./studio { raw, new_side, setup_v2, rate, gain, sidechain_v2, label, surround }
+
+// Where the fields end in the kinds that `new_side` knows, starting with the header.
+fn field_ends(kind: Int) -> List<Int>? {
+  match kind {
+    1 => [16, 20, 22, 26, 34]
+    2 => [16, 17, 25]
+    66 => [16, 20]
+    else => none
+  }
+}
+
+data PlainRecord { at: Int, size: Int, kind: Int, next: Int, flags: Int }
+
+fn word(bytes: [u8], at: Int) -> Int { [0, 1, 2, 3].sum(i => Int(bytes[at + i]) << (8 * i)) }
+
+// The records of a well-formed chain that starts with kind 1 and has no required kind outside
+// `known`, and no kind in `known` twice.
+fn plain_chain(bytes: [u8], known: [Int]) -> List<PlainRecord>? {
+  var records = List<PlainRecord>(), at = 0
+  loop {
+    if at + 16 > bytes.size { return none }
+    record = PlainRecord {
+      at,
+      size: word(bytes, at),
+      kind: word(bytes, at + 4),
+      next: word(bytes, at + 8),
+      flags: word(bytes, at + 12),
+    }
+
+    if record.size < 16 or at + record.size > bytes.size or record.flags > 1 { return none }
+    if record.flags == 1 and not known.has(record.kind) { return none }
+    records.push(record)
+    if record.next == 0 { break }
+    if record.next < at + record.size { return none }
+    at = record.next
+  }
+
+  if records[0].kind != 1 or known.any(kind => records.count(r => r.kind == kind) > 1) {
+    return none
+  }
+
+  records
+}
+
+fn plain_accepts(bytes: [u8]) -> Bool {
+  for record in plain_chain(bytes, [1, 2, 66]) else return false {
+    ends = field_ends(record.kind) else continue
+    end = ends.filter(each => each <= record.size).last() else panic("no header")
+    if bytes[record.at + end..record.at + record.size].any(byte => byte != 0) { return false }
+  }
+
+  true
+}
+
+// The space after a reply with `answer`, which has kinds 1 and 2, or none if it's refused.
+fn plain_reply(answer: [u8], space: [u8]) -> List<u8>? {
+  answers = plain_chain(answer, [1, 2]) else panic("a bad answer")
+  slots = (try plain_chain(space, [1, 2])).filter(slot => slot.kind == 1 or slot.kind == 2)
+  var after = copy space
+  for i, slot in slots {
+    source = answers.first_where(r => r.kind == slot.kind) else panic("no answer")
+    end = (try field_ends(slot.kind)).filter(each => each <= slot.size).last()
+      else panic("no header")
+    after.store_le32(slot.at, u32(end))
+    after.store_le32(slot.at + 8, if slots.get(i + 1) is some(next) { u32(next.at) } else { 0 })
+    for offset in 16..end { after[slot.at + offset] = answer[source.at + offset] }
+  }
+
+  after
+}
+
+// Random bytes are almost never a chain, so the tests build one and then damage it.
+table Kind        | number: u32 {
+  sidechain       | 2
+  surround        | 66
+  unknown         | 9
+  another_unknown | 130
+  root            | 1
+}
+
+type Length = Int where 0 <= it <= 20
+data Body { zeros: Length, set_at: Length? }
+data Piece { kind: Kind, body: Body, gap: Length, is_required: Bool }
+type Pieces = List<Piece> where it.size <= 4
+type Damage = intact | change(u8, u8) | cut(u8)
+
+fn Body.bytes(self) -> List<u8> {
+  List.filled_by(@zeros, i => if @set_at == i { u8(0x80) } else { 0 })
+}
+
+fn damaged_block(root: Body, pieces: [Piece], damage: Damage) -> List<u8> {
+  var bytes = raw(1, root.bytes()), last_at = 0
+  for piece in pieces {
+    bytes.grow_by(piece.gap, 0xee)
+    bytes.store_le32(last_at + 8, u32(bytes.size))
+    last_at = bytes.size
+    bytes.extend(
+      raw(piece.kind.number, piece.body.bytes(), flags: if piece.is_required { 1 } else { 0 })
+    )
+  }
+
+  match damage {
+    :intact => {}
+    :change(at, byte) => bytes[at % bytes.size] = byte
+    :cut(at) => bytes.truncate(at % bytes.size)
+  }
+
+  bytes
+}
+
+fn expect_read_as_plainly(bytes: [u8]) {
+  block = new_side.read(bytes) catch _ {
+    expect not plain_accepts(bytes)
+    return
+  }
+
+  expect plain_accepts(bytes)
+  records = plain_chain(bytes, [1, 2, 66]) else panic("no chain")
+  expect block.skipped().map(kind => Int(kind))
+    == records.map(r => r.kind).filter(kind => field_ends(kind) is none)
+  expect (block.extension(surround) is not none) == records.any(r => r.kind == 66)
+  expect block.root().get(rate)
+    == if records[0].size >= 20 { word(bytes, 16) ^ 48_000 } else { 48_000 }
+}
+
+fn expect_replied_as_plainly(offer: [u8]) {
+  var answer = Message(setup_v2), space = copy offer
+  answer.set(rate, 0xffff_ffff)
+  answer.set(gain, 3.0)
+  answer.add(sidechain_v2, :optional)
+  answer.set(label, [u8('k'); 8])
+
+  if plain_reply(answer.bytes(), offer) is some(after) {
+    expect answer.reply_into(edit space) succeeds
+    expect space == after
+    expect answer.reduce_for(offer) succeeds
+  } else {
+    expect answer.reply_into(edit space) fails _
+    expect space == offer
+    expect answer.reduce_for(offer) fails _
+  }
+}
+
+test "a damaged block is treated as the plain versions treat it" (
+  root: Body,
+  pieces: Pieces,
+  damage: Damage,
+) {
+  bytes = damaged_block(root, pieces, damage)
+  expect_read_as_plainly(bytes)
+  expect_replied_as_plainly(bytes)
+}
+
+test "every change to one byte of a block is treated as the plain versions treat it" {
+  for at in 0..new_side.blank().size {
+    for byte in 0..256 {
+      var bytes = new_side.blank()
+      bytes[at] = u8(byte)
+      expect_read_as_plainly(bytes)
+      expect_replied_as_plainly(bytes)
+    }
+  }
+}

@@ -1,0 +1,185 @@
+// Two sides of generated ages exchange generated values. What should happen is worked out from the
+// values alone, without looking at any bytes.
+
+import paramblock { Layout, Message, Record, Schema, field }
+
+// One field in a record's history. Its default and value are small, so that they're often equal.
+type Small = u8 where it <= 2
+data ModelField { is_wide: Bool, default: Small, value: Small }
+type Fields = List<ModelField> where it.size <= 4
+
+// How many of a record's fields a side knows.
+type Age = Int where 0 <= it <= 4
+
+// A kind of record. A side's age is none if it doesn't have the kind, and the first kind is the
+// root.
+data History { fields: Fields, sender: Age?, receiver: Age?, is_required: Bool }
+data ModelRecord { kind: u32, fields: Fields, sent: Size?, known: Size?, is_required: Bool }
+
+fn records_of(histories: [History; 4]) -> List<ModelRecord> {
+  var records = List<ModelRecord>()
+  for i, kind in [u32(1), 2, 66, 65] {
+    history = histories[i]
+    count = history.fields.size
+    records.push(ModelRecord {
+      kind,
+      fields: history.fields,
+      sent: if history.sender is some(age) {
+        min(age, count)
+      } else if i == 0 {
+        count
+      } else {
+        none
+      },
+      known: if history.receiver is some(age) {
+        min(age, count)
+      } else if i == 0 {
+        count
+      } else {
+        none
+      },
+      is_required: history.is_required,
+    })
+  }
+
+  records
+}
+
+// A wide field has its small number in its top byte, where a partial write would miss it.
+fn wide(n: u8) -> u32 { u32(n) << 24 }
+
+fn ModelRecord.layout(self, count: Size) -> Layout {
+  var layout = Layout(@kind, "r{@kind}", [])
+  for i, f in @fields[..count] {
+    next = if f.is_wide { field("f{i}", wide(f.default)) } else { field("f{i}", u8(f.default)) }
+    layout = layout.followed_by([next])
+  }
+
+  layout
+}
+
+fn sender_message(records: [ModelRecord]) -> Message {
+  var message = Message(records[0].layout(records[0].sent else panic("no root")))
+  for record in records {
+    layout = record.layout(record.sent else continue)
+    if record.kind != 1 {
+      message.add(layout, if record.is_required { :required } else { :optional })
+    }
+
+    for i, f in record.fields[..record.sent else 0] {
+      if f.is_wide {
+        message.set(layout.field<u32>("f{i}"), wide(f.value))
+      } else {
+        message.set(layout.field<u8>("f{i}"), f.value)
+      }
+    }
+  }
+
+  message
+}
+
+fn receiver_schema(records: [ModelRecord]) -> Schema {
+  var layouts = List<Layout>()
+  for record in records { layouts.push(record.layout(record.known else continue)) }
+  Schema(layouts[0], layouts[1..])
+}
+
+// What the sender asked for and the receiver doesn't know, worded as a Loss is.
+fn unseen(records: [ModelRecord]) -> List<Text> {
+  var names = List<Text>()
+  for record in records {
+    sent = record.sent else continue
+    known = record.known else {
+      names.push(
+        "r{record.kind} ({if record.is_required { "required" } else { "optional" }} extension)"
+      )
+      continue
+    }
+
+    for i, f in record.fields[..sent] {
+      if i >= known and f.value != f.default { names.push("r{record.kind}.f{i}") }
+    }
+  }
+
+  names
+}
+
+// The receiver has to accept the block, and see every field that it knows as sent or as its
+// default.
+fn expect_received(records: [ModelRecord], bytes: [u8]) {
+  schema = receiver_schema(records)
+  block = schema.read(bytes)
+  for record in records {
+    known = record.known else continue
+    layout = record.layout(known)
+    found: Record? = if record.kind == 1 { block.root() } else { block.extension(layout) }
+    expect (found is none) == (record.sent is none)
+    view = found else continue
+
+    for i, f in record.fields[..known] {
+      was_sent = i < (record.sent else 0)
+      wanted = if was_sent { f.value } else { f.default }
+      if f.is_wide {
+        handle = layout.field<u32>("f{i}")
+        expect view.get(handle) == wide(wanted) and view.has(handle) == was_sent
+      } else {
+        handle = layout.field<u8>("f{i}")
+        expect view.get(handle) == wanted and view.has(handle) == was_sent
+      }
+    }
+  }
+}
+
+fn has_unknown_required(records: [ModelRecord]) -> Bool {
+  records.any(record => record.is_required and record.sent is not none and record.known is none)
+}
+
+test "a request is refused unless all that's unseen is optional extensions" (
+  histories: [History; 4],
+) {
+  records = records_of(histories)
+  request = sender_message(records)
+  schema = receiver_schema(records)
+  if unseen(records).all(name => name.ends_with("(optional extension)")) {
+    expect_received(records, request.bytes())
+    expect schema.read(request.bytes()).skipped().size == unseen(records).size
+  } else {
+    expect schema.read(request.bytes()) fails :unknown_tail(_) | :unknown_required(_)
+  }
+}
+
+test "a reduced request is accepted, and its losses are just what's unseen" (
+  histories: [History; 4],
+) {
+  records = records_of(histories)
+  match sender_message(records).reduce_for(receiver_schema(records).blank()) {
+    :complete(bytes) => {
+      expect unseen(records).is_empty()
+      expect_received(records, bytes)
+    }
+    :lossy(bytes, losses) => {
+      expect not has_unknown_required(records) and not losses.is_empty()
+      expect losses.map(loss => "{loss}") == unseen(records)
+      expect_received(records, bytes)
+    }
+    :impossible(losses) => {
+      expect has_unknown_required(records)
+      expect losses.map(loss => "{loss}") == unseen(records)
+    }
+  }
+}
+
+test "a caller can read a reply, which is whole only if nothing is unseen" (
+  histories: [History; 4],
+) {
+  records = records_of(histories)
+  answer = sender_message(records)
+  var space = receiver_schema(records).blank()
+  if has_unknown_required(records) {
+    expect answer.reply_into(edit space) fails :not_offered(_)
+    return
+  }
+
+  expect answer.reply_into(edit space) == if unseen(records).is_empty() { :whole } else { :trimmed }
+  expect_received(records, space)
+}
