@@ -23,6 +23,23 @@ pub type Refusal =
   | split_field(u32)   // The record's size ends inside a field that's set.
   | not_offered(u32)   // A reply has a required extension that the caller left no room for.
 
+Refusal is Shown {
+  fn text(self) -> Text {
+    match self {
+      :truncated(at) => "the record at byte {at} runs past the end of the block"
+      :bad_size(at) => "the record at byte {at} is smaller than its header"
+      :bad_link(at) => "the record at byte {at} doesn't link to a later record"
+      :unknown_flags(kind) => "record kind {kind} has an unknown flag"
+      :wrong_root(kind) => "this call doesn't begin with record kind {kind}"
+      :unknown_required(kind) => "record kind {kind} is required but unknown"
+      :repeated(kind) => "record kind {kind} appears twice"
+      :unknown_tail(kind) => "record kind {kind} sets an unknown field"
+      :split_field(kind) => "record kind {kind} ends inside a field that's set"
+      :not_offered(kind) => "record kind {kind} is required but wasn't offered"
+    }
+  }
+}
+
 // A header that has been checked. `next` is 0 at the end of the chain.
 type Header { size: RecordSize, kind: u32, next: Size, is_required: Bool }
 

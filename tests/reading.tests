@@ -81,3 +81,20 @@ test "a schema can't have two layouts of one kind" {
   expect Schema(setup_v1, [setup_v2]) fails paramblock.RepeatedKind { kind: 1 }
   expect Schema(setup_v1, [sidechain_v1, sidechain_v2]) fails paramblock.RepeatedKind { kind: 2 }
 }
+
+test "every refusal is worded differently, and names its record" {
+  refusals: List<paramblock.Refusal> = [
+    :truncated(77),
+    :bad_size(77),
+    :bad_link(77),
+    :unknown_flags(77),
+    :wrong_root(77),
+    :unknown_required(77),
+    :repeated(77),
+    :unknown_tail(77),
+    :split_field(77),
+    :not_offered(77),
+  ]
+  texts = refusals.map(refusal => "{refusal}")
+  expect texts.all(text => text.contains(" 77")) and Set.of(texts).size == texts.size
+}
