@@ -21,8 +21,8 @@ pub fn Message.new(root: Layout) -> Message {
 // Adds an extension, of a kind that the message doesn't have yet. Every field has its default.
 // Links are u32s, so the records before it have to take less than 4 GiB.
 pub fn Message.add(edit self, layout: Layout, need: Need) {
-  require @record_of(layout.kind) is none
-  require @block.size <= u32.max_value()
+  if @record_of(layout.kind) is not none { panic("the message already has a record of this kind") }
+  if @block.size > u32.max_value() { panic("the message is too long for a link to reach its end") }
 
   at = @block.size
   @block.store_le32(@records[@records.size - 1].at + link_offset, u32(at))

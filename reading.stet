@@ -60,8 +60,8 @@ pub fn Block.root(self) -> Record { @record_at(0) }
 // since no other record's tail has been checked.
 pub fn Block.extension(self, layout: Layout) -> Record? {
   from self
-  require @schema.layout_of(layout.kind) is not none
 
+  if @schema.layout_of(layout.kind) is none { panic("the schema has no layout of this kind") }
   @record_at(try find_record(@bytes, layout.kind))
 }
 

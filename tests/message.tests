@@ -44,6 +44,14 @@ test "setting a field that has nowhere to go panics, and isn't dropped" {
   expect tasks.isolated(() => set_in_first_version(rate, 1)) succeeds
 }
 
+test "adding a kind twice panics" {
+  sim.allow_panics(1)
+  expect tasks.isolated(() => {
+    var message = Message(setup_v1)
+    message.add(setup_v2, :optional)
+  }) fails tasks.StopReport { .. }
+}
+
 fn set_in_first_version<T: Value>(handle: Field<T>, value: T) {
   var message = Message(setup_v1)
   message.set(handle, value)

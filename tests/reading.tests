@@ -1,4 +1,6 @@
 import paramblock { Schema }
+import sim
+import tasks
 import ./studio { raw, old_side, new_side, setup_v1, setup_v2, rate, channels, gain, position }
 import ./studio { sidechain_v1, sidechain_v2, bus, surround }
 
@@ -75,6 +77,14 @@ test "a link can't loop, overlap its record or leave the block" {
   next = each(1, 16, 31, 33, 0xffff_ffff)
   bytes = raw(1, [], next: 16) + raw(9, [], next: u32(next)) + raw(8, [])
   expect new_side.read(bytes) fails :bad_link(16)
+}
+
+test "asking for an extension that the schema didn't check panics" {
+  sim.allow_panics(1)
+  bytes = raw(1, [], next: 16) + raw(66, [0, 0, 0, 0, 1])
+  expect tasks.isolated(
+    () => old_side.read(bytes).extension(surround) is none
+  ) fails tasks.StopReport { .. }
 }
 
 test "a schema can't have two layouts of one kind" {
