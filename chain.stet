@@ -44,6 +44,14 @@ Refusal is Shown {
 type Header { size: RecordSize, kind: u32, next: Size, is_required: Bool }
 
 fn read_header(block: [u8], at: Size) -> Header fails Refusal {
+  claim succeeds == has_sound_header(block, at)
+  claim if succeeds {
+    result.size == size_at(block, at)
+      and result.kind == kind_at(block, at)
+      and result.next == link_at(block, at)
+      and result.is_required == (flags_at(block, at) == 1)
+  }
+
   if at > block.size - header_size { fail Refusal.truncated(at) }
   size = RecordSize.of(block.load_le32(at)) else fail Refusal.bad_size(at)
   if size > block.size - at { fail Refusal.truncated(at) }
@@ -62,8 +70,24 @@ fn read_header(block: [u8], at: Size) -> Header fails Refusal {
 
 // Returns the offset of the chain's first record of this kind.
 fn find_record(block: [u8], kind: u32) -> Size? {
+  claim if result is some(found) {
+    found <= block.size - 16 and is_record(block, found) and kind_at(block, found) == kind
+  }
+
+  claim every other in 0..=block.size - 16 {
+    if is_record(block, other) and kind_at(block, other) == kind {
+      result is some(found) and found <= other
+    }
+  }
+
   var at = 0
   while at <= block.size - header_size {
+    invariant is_record(block, at)
+    invariant every earlier in 0..at {
+      if is_record(block, earlier) { kind_at(block, earlier) != kind }
+    }
+
+    proof follow_link(block, at)
     if block.load_le32(at + kind_offset) == kind { return at }
     next = Int(block.load_le32(at + link_offset))
     if next <= at { break }
@@ -77,8 +101,18 @@ fn find_record(block: [u8], kind: u32) -> Size? {
 // kinds that are equal modulo 64, so the chain only has to be searched when two of those meet.
 type SeenKinds { bits: u64 = 0 }
 
+spec fn SeenKinds.may_have(self, kind: Int) -> Bool { ((@bits >> kind.floor_mod(64)) & 1) == 1 }
+
 // Notes the record at `at`, and says whether an earlier record has its kind.
 fn SeenKinds.is_repeat(edit self, block: [u8], at: Size, kind: u32) -> Bool {
+  proved require at <= block.size - 16, is_record(block, at), kind == kind_at(block, at)
+  proved require is_first_of_its_kind(block, at) or @may_have(kind)
+  claim result == not is_first_of_its_kind(block, at)
+  claim @may_have(kind)
+  claim every other: u32 {
+    if (old self).may_have(other) { @may_have(other) }
+  }
+
   bit = u64(1) << (kind & 63)
   may_repeat = (@bits & bit) != 0
   @bits |= bit

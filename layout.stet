@@ -27,6 +27,20 @@ pub type Layout {
   pub readonly size: RecordSize,
   fields: List<PlacedField>,
 }
+  claim are_packed(@fields, @size)
+
+// The fields take up all of a record of `size` bytes after its header, in order.
+spec fn are_packed(fields: [PlacedField], size: Int) -> Bool {
+  size == start_after(fields, fields.size) and every i, placed in fields {
+    placed.start == start_after(fields, i)
+      and placed.start + placed.declared.default.size == placed.end <= size
+      and every j in 0..i { fields[j].end <= placed.start }
+  }
+}
+
+spec fn start_after(fields: [PlacedField], count: Int) -> Int {
+  if 0 < count <= fields.size { fields[count - 1].end } else { 16 }
+}
 
 // A field that takes up the bytes `start..end` of its record.
 type PlacedField { declared: FieldSpec, start: RecordSize, end: RecordSize }
@@ -44,6 +58,8 @@ pub fn Layout.new(kind: u32, name: Str, fields: [FieldSpec]) -> Layout fails Lay
 pub fn Layout.followed_by(self, fields: [FieldSpec]) -> Layout fails LayoutError {
   var placed = @fields, size = @size
   for declared in fields {
+    invariant are_packed(placed, size)
+
     if placed.any(other => other.declared.name == declared.name) {
       fail LayoutError.repeated_field(declared.name)
     }
@@ -76,6 +92,12 @@ pub fn Layout.field<T: Value>(self, name: Str) -> Field<T> fails LayoutError {
 
 // Returns where the last field ends that lies wholly within a record of `room` bytes.
 fn Layout.whole_fields_within(self, room: RecordSize) -> RecordSize {
+  claim result <= room and result <= @size
+  claim result == 16 or any placed in @fields { placed.end == result }
+  claim every placed in @fields {
+    if placed.end <= room { placed.end <= result } else { result <= placed.start }
+  }
+
   if room >= @size { return @size }
 
   // The answer is the start of the first field that doesn't fit.

@@ -8,6 +8,8 @@ pub type Need = required | optional
 // A block that's being built, with each record at its layout's full size. Build it once, away from
 // the audio thread, since setting a field and sending it don't allocate.
 pub type Message { block: List<u8>, records: List<PlacedRecord> }
+  claim @records.size >= 1
+  claim every record in @records { record.at + record.layout.size <= @block.size }
 
 type PlacedRecord { layout: Layout, at: Size, need: Need }
 
@@ -43,6 +45,9 @@ pub fn Message.set<T: Value>(edit self, field: Field<T>, value: T) {
 pub fn Message.bytes(self) -> [u8] { @block }
 
 fn Message.record_of(self, kind: u32) -> read PlacedRecord? {
+  claim (result is not none) == @records.any(record => record.layout.kind == kind)
+  claim if result is some(record) { record.layout.kind == kind and @records.has(record) }
+
   @records.first_where(record => record.layout.kind == kind)
 }
 

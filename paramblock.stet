@@ -2,4 +2,4 @@
 
 pub module
 
-part values, layout, chain, reading, message, reply, reduce
+part format, values, layout, chain, reading, message, reply, reduce

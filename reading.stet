@@ -19,15 +19,59 @@ pub fn Schema.new(root: Layout, extensions: [Layout] = []) -> Schema fails Repea
 }
 
 fn Schema.layout_of(self, kind: u32) -> read Layout? {
+  claim (result is not none)
+    == (kind == @root.kind or @extensions.any(layout => layout.kind == kind))
+  claim if result is some(layout) {
+    layout.kind == kind and (layout == @root or @extensions.has(layout))
+  }
+
   if kind == @root.kind { return @root }
   @extensions.first_where(layout => layout.kind == kind)
+}
+
+// A known record may come once, with nothing set past its last whole, known field. An unknown one
+// has to be optional.
+spec fn Schema.accepts_record(self, block: [u8], at: Int) -> Bool {
+  if not (0 <= at and has_sound_header(block, at)) { return false }
+  layout = @layout_of(u32(kind_at(block, at))) else return flags_at(block, at) == 0
+  size = size_at(block, at)
+  is_first_of_its_kind(block, at)
+    and every i in at + layout.whole_fields_within(size)..at + size { block[i] == 0 }
+}
+
+spec fn Schema.accepts(self, block: [u8]) -> Bool {
+  kind_at(block, 0) == @root.kind and every at: Int {
+    if is_record(block, at) { @accepts_record(block, at) }
+  }
 }
 
 // Checks a whole block, and returns a view of it. Nothing is copied, and once this has succeeded
 // there's nothing in the block that the receiver could overlook, apart from optional extensions.
 pub fn Schema.read(self, bytes: [u8]) -> Block fails Refusal {
+  claim succeeds == @accepts(bytes)
+  claim if succeeds { result.bytes == bytes and result.schema == self }
+  claim never panics
+  claim never allocates
+  claim terminates
+
   var at = 0, seen = SeenKinds {}
   loop {
+    invariant 0 <= at <= bytes.size and is_record(bytes, at)
+    invariant at == 0 or kind_at(bytes, 0) == @root.kind
+    invariant every earlier in 0..at {
+      if is_record(bytes, earlier) { @accepts_record(bytes, earlier) }
+    }
+
+    invariant every earlier in 0..at {
+      if is_record(bytes, earlier) and @layout_of(u32(kind_at(bytes, earlier))) is not none {
+        seen.may_have(kind_at(bytes, earlier))
+      }
+    }
+
+    decreases bytes.size - at
+
+    proof follow_link(bytes, at)
+
     header = read_header(bytes, at)
     if at == 0 and header.kind != @root.kind { fail Refusal.wrong_root(header.kind) }
 
@@ -47,6 +91,9 @@ pub fn Schema.read(self, bytes: [u8]) -> Block fails Refusal {
 
 // Fails if anything is set after the last field that's both known and whole.
 fn Layout.check_tail(self, record: [u8]) fails Refusal {
+  require header_size <= record.size <= u32.max_value()
+  claim succeeds == every i in @whole_fields_within(record.size)..record.size { record[i] == 0 }
+
   if is_zeros(record[@whole_fields_within(record.size)..]) { return }
   fail if record.size > @size { Refusal.unknown_tail(@kind) } else { Refusal.split_field(@kind) }
 }

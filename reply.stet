@@ -40,10 +40,42 @@ pub fn Message.reply_into(self, edit space: [u8]) -> Fit fails Refusal {
   if whole_count == @records.size { :whole } else { :trimmed }
 }
 
+// An offer has to be of this message's call. A record that the message has may come once, and any
+// other has to be optional.
+spec fn Message.accepts_offer(self, offer: [u8]) -> Bool {
+  kind_at(offer, 0) == @records[0].layout.kind and every at: Int {
+    if is_record(offer, at) { @accepts_slot(offer, at) }
+  }
+}
+
+spec fn Message.accepts_slot(self, offer: [u8], at: Int) -> Bool {
+  if not (0 <= at and has_sound_header(offer, at)) { return false }
+  if @record_of(u32(kind_at(offer, at))) is none { return flags_at(offer, at) == 0 }
+  is_first_of_its_kind(offer, at)
+}
+
 // Checks the headers of a block that says what the other side has room for.
 fn Message.check_offer(self, offer: [u8]) fails Refusal {
+  claim succeeds == @accepts_offer(offer)
+
   var at = 0, seen = SeenKinds {}
   loop {
+    invariant 0 <= at <= offer.size and is_record(offer, at)
+    invariant at == 0 or kind_at(offer, 0) == @records[0].layout.kind
+    invariant every earlier in 0..at {
+      if is_record(offer, earlier) { @accepts_slot(offer, earlier) }
+    }
+
+    invariant every earlier in 0..at {
+      if is_record(offer, earlier) and @record_of(u32(kind_at(offer, earlier))) is not none {
+        seen.may_have(kind_at(offer, earlier))
+      }
+    }
+
+    decreases offer.size - at
+
+    proof follow_link(offer, at)
+
     header = read_header(offer, at)
     if at == 0 and header.kind != @records[0].layout.kind { fail Refusal.wrong_root(header.kind) }
 

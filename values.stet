@@ -108,8 +108,15 @@ Array<T: Value + Plain, n> is Value {
 }
 
 fn is_zeros(bytes: [u8]) -> Bool {
+  claim result == every byte in bytes { byte == 0 }
+
   // With no early exit, this compiles to vector code.
   var bits = u8(0)
-  for byte in bytes { bits |= byte }
+  for at, byte in bytes {
+    invariant (bits == 0) == every i in 0..at { bytes[i] == 0 }
+
+    bits |= byte
+  }
+
   bits == 0
 }
