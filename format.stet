@@ -37,6 +37,14 @@ spec fn is_first_of_its_kind(block: [u8], at: Int) -> Bool {
   }
 }
 
+spec fn has_kind(block: [u8], kind: Int) -> Bool {
+  any at: Int { is_record(block, at) and kind_at(block, at) == kind }
+}
+
+spec fn is_in_a_record(block: [u8], i: Int) -> Bool {
+  any at: Int { is_record(block, at) and at <= i < at + size_at(block, at) }
+}
+
 // What every walk along a chain relies on: a record's link leads to the very next record.
 proof fn follow_link(block: [u8], at: Int) {
   require is_record(block, at)

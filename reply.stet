@@ -13,6 +13,26 @@ pub type Fit = whole | trimmed
 // tell what was answered. An optional record that has no answer is taken out of the chain. So the
 // space has to be blanked again before it's offered for another reply.
 pub fn Message.reply_into(self, edit space: [u8]) -> Fit fails Refusal {
+  claim succeeds
+    == (@accepts_offer(old space) and every record in @records {
+      if record.need == :required { has_kind(old space, record.layout.kind) }
+    })
+
+  // A refusal changes nothing, and a reply changes nothing outside the offered records.
+  claim if fails { space == old space }
+  claim every i in 0..space.size { space[i] == (old space)[i] or is_in_a_record(old space, i) }
+
+  // Inside them, each field is written whole or not at all.
+  claim if succeeds {
+    every at in 0..space.size, i in 0..space.size {
+      if is_room(old space, at, i) { space[i] == @answered_byte(old space, at, i) }
+    }
+  }
+
+  claim never panics
+  claim never allocates
+  claim terminates
+
   // Every check comes before the first write, so that a refusal changes nothing.
   @check_offer(space)
   for record in @records {
@@ -21,8 +41,27 @@ pub fn Message.reply_into(self, edit space: [u8]) -> Fit fails Refusal {
     }
   }
 
+  spec offer = space
   var at = 0, last_answered = 0, whole_count = 0
   loop {
+    invariant 0 <= whole_count <= at and is_record(offer, at) and is_record(offer, last_answered)
+    invariant (at == 0 and last_answered == 0) or 0 <= last_answered < at
+    invariant every earlier in 0..at {
+      if is_record(offer, earlier) { earlier + size_at(offer, earlier) <= at }
+    }
+
+    invariant every i in at..space.size { space[i] == offer[i] }
+    invariant every i in 0..space.size { space[i] == offer[i] or is_in_a_record(offer, i) }
+    invariant every earlier in 0..at {
+      every i in 0..space.size {
+        if is_room(offer, earlier, i) { space[i] == @answered_byte(offer, earlier, i) }
+      }
+    }
+
+    decreases space.size - at
+
+    proof follow_link(offer, at)
+
     room = Int(space.load_le32(at))
     next = space.load_le32(at + link_offset)
     if @record_of(space.load_le32(at + kind_offset)) is some(record) {
@@ -30,6 +69,7 @@ pub fn Message.reply_into(self, edit space: [u8]) -> Fit fails Refusal {
       if fit == :whole { whole_count += 1 }
       last_answered = at
     } else {
+      proof header_is_not_room(offer, last_answered)
       space.store_le32(last_answered + link_offset, next)
     }
 
@@ -38,6 +78,40 @@ pub fn Message.reply_into(self, edit space: [u8]) -> Fit fails Refusal {
   }
 
   if whole_count == @records.size { :whole } else { :trimmed }
+}
+
+// Whether byte `i` is in the room for fields of a record that starts at `at`.
+spec fn is_room(offer: [u8], at: Int, i: Int) -> Bool {
+  is_record(offer, at) and at + 16 <= i < at + size_at(offer, at)
+}
+
+proof fn header_is_not_room(offer: [u8], header: Int) {
+  require is_record(offer, header)
+  require every at: Int {
+    if is_record(offer, at) { has_sound_header(offer, at) }
+  }
+
+  claim every at in 0..offer.size, i in header..header + 16 { not is_room(offer, at, i) }
+
+  follow_link(offer, header)
+  prove every at in 0..header {
+    if is_record(offer, at) { at < link_at(offer, at) <= header }
+  } by {
+    if is_record(offer, at) { follow_link(offer, at) }
+  }
+}
+
+// What such a byte holds after a reply: the answer's if it's in a field that wholly fits, and
+// otherwise what it held before.
+spec fn Message.answered_byte(self, offer: [u8], at: Int, i: Int) -> u8? {
+  room = size_at(offer, at)
+  if @record_of(u32(kind_at(offer, at))) is some(record)
+      and room >= 16
+      and i - at < record.layout.whole_fields_within(room) {
+    return @block.get(record.at + i - at)
+  }
+
+  offer.get(i)
 }
 
 // An offer has to be of this message's call. A record that the message has may come once, and any
@@ -92,6 +166,11 @@ fn Message.check_offer(self, offer: [u8]) fails Refusal {
 
 // Copies the fields of `answer` that wholly fit in `slot`, and sets the slot's size to their end.
 fn Layout.fill(self, edit slot: [u8], answer: [u8]) -> Fit {
+  require header_size <= slot.size <= u32.max_value(), answer.size == @size
+  claim every i in 16..slot.size {
+    slot[i] == if i < @whole_fields_within(slot.size) { answer[i] } else { (old slot)[i] }
+  }
+
   end = @whole_fields_within(slot.size)
   slot.store_le32(0, u32(end))
   slot[header_size..end].copy_from(answer[header_size..end])
