@@ -34,6 +34,8 @@ pub fn Message.add(edit self, layout: Layout, need: Need) {
 
 // Sets a field. The message has to have its record, in a version that has the field.
 pub fn Message.set<T: Value>(edit self, field: Field<T>, value: T) {
+  claim never allocates
+
   record = @record_of(field.kind) else panic("the message has no record of this field's kind")
   if field.offset + T.width > record.layout.size { panic("the record is too old for this field") }
 

@@ -100,17 +100,35 @@ fn Layout.check_tail(self, record: [u8]) fails Refusal {
 
 // A block that a schema has accepted. It borrows the block's bytes.
 pub type Block { schema: read Schema, bytes: [u8] }
+  claim @schema.accepts(@bytes)
 
-pub fn Block.root(self) -> Record { @record_at(0) }
+pub fn Block.root(self) -> Record {
+  claim result.is_at(@bytes, 0)
+  claim never panics
+  claim never allocates
+
+  @record_at(0)
+}
 
 // Returns none if the sender left this extension out. The layout's kind has to be in the schema,
 // since no other record's tail has been checked.
 pub fn Block.extension(self, layout: Layout) -> Record? {
   from self
+  claim (result is not none) == has_kind(@bytes, layout.kind)
+  claim if result is some(record) {
+    record.kind == layout.kind
+      and any at: Int { is_record(@bytes, at) and record.is_at(@bytes, at) }
+  }
 
-  if @schema.layout_of(layout.kind) is none { panic("the schema has no layout of this kind") }
+  claim never panics except [not_in_schema]
+  claim never allocates
+  claim terminates
+
+  if @schema.layout_of(layout.kind) is none { not_in_schema() }
   @record_at(try find_record(@bytes, layout.kind))
 }
+
+fn not_in_schema() -> never { panic("the schema has no layout of this kind") }
 
 // The kinds of the optional extensions that the schema doesn't know, in the order that they came.
 pub fn Block.skipped(self) -> List<u32> {
@@ -131,9 +149,17 @@ fn Block.record_at(self, at: Size) -> Record {
 // One record of an accepted block.
 pub type Record { pub readonly kind: u32, bytes: [u8] }
 
+spec fn Record.is_at(self, block: [u8], at: Int) -> Bool {
+  end = at + size_at(block, at)
+  0 <= at <= end <= block.size and @kind == kind_at(block, at) and @bytes == block[at..end]
+}
+
 // Returns the field's value, or its default if the record is too short to hold all of it.
 pub fn Record.get<T: Value + Plain>(self, field: Field<T>) -> T {
   require field.kind == @kind
+  claim if field.offset + T.width > @bytes.size { identical(result, field.default) }
+  claim never panics
+  claim never allocates
 
   if not @has(field) { return field.default }
   T.decode(@bytes[field.offset..field.offset + T.width], field.default)

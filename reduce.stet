@@ -21,10 +21,19 @@ Loss is Shown {
 // Works out what to send to the receiver whose `Schema.blank()` is `description`. Each record keeps
 // the whole fields that the receiver knows. Losses are listed in the message's order.
 pub fn Message.reduce_for(self, description: [u8]) -> Reduction fails Refusal {
+  claim succeeds == @accepts_offer(description)
+
+  // A required extension is never dropped, and nothing else makes a request impossible.
+  claim if succeeds {
+    (result is :impossible(_)) == any record in @records { record.is_refused_by(description) }
+  }
+
   @check_offer(description)
 
   var block = List<u8>(), last_at = 0, losses = List<Loss>(), is_possible = true
-  for record in @records {
+  for index, record in @records {
+    invariant is_possible == every i in 0..index { not @records[i].is_refused_by(description) }
+
     known_at = find_record(description, record.layout.kind) else {
       losses.push(record.loss(none))
       if record.need == :required { is_possible = false }
@@ -45,6 +54,10 @@ pub fn Message.reduce_for(self, description: [u8]) -> Reduction fails Refusal {
 
   if not is_possible { return :impossible(losses) }
   if losses.is_empty() { :complete(block) } else { :lossy(block, losses) }
+}
+
+spec fn PlacedRecord.is_refused_by(self, description: [u8]) -> Bool {
+  @need == :required and not has_kind(description, @layout.kind)
 }
 
 // Adds a loss for each field that's set in `bytes`, and that a record cut at `end` leaves out.

@@ -14,9 +14,8 @@ pub type Fit = whole | trimmed
 // space has to be blanked again before it's offered for another reply.
 pub fn Message.reply_into(self, edit space: [u8]) -> Fit fails Refusal {
   claim succeeds
-    == (@accepts_offer(old space) and every record in @records {
-      if record.need == :required { has_kind(old space, record.layout.kind) }
-    })
+    == (@accepts_offer(old space)
+      and every record in @records { not record.is_refused_by(old space) })
 
   // A refusal changes nothing, and a reply changes nothing outside the offered records.
   claim if fails { space == old space }

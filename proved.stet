@@ -1,0 +1,42 @@
+// Rules that compare several calls. Generic code is proved only for the types that it's used with,
+// so this file also uses it with every type of number, and with an array.
+
+import ./paramblock { Field, Message, Record, Value }
+
+// A value reads back as it was written, and its bytes are zeros just when it's the default. So a
+// change can't hide in a tail of zeros.
+fn is_stored_faithfully<T: Value + Plain>(value: T, default: T) -> ProofOnly<Bool> {
+  claim result
+
+  var bytes = List.filled(T.width, u8(0))
+  value.encode(default, edit bytes)
+  proof_only(
+    identical(T.decode(bytes, default), value)
+      and bytes.all(byte => byte == 0) == identical(value, default)
+  )
+}
+
+fn use_with<T: Value + Plain>(edit message: Message, record: Record, field: Field<T>) {
+  value = record.get(field)
+  message.set(field, value)
+  _ = is_stored_faithfully(value, field.default)
+}
+
+pub fn use_with_every_type(
+  edit message: Message,
+  record: Record,
+  unsigned: (Field<u8>, Field<u16>, Field<u32>, Field<u64>),
+  signed: (Field<i32>, Field<Int>),
+  floats: (Field<F32>, Field<F64>),
+  array: Field<[u8; 4]>,
+) {
+  use_with(edit message, record, unsigned.0)
+  use_with(edit message, record, unsigned.1)
+  use_with(edit message, record, unsigned.2)
+  use_with(edit message, record, unsigned.3)
+  use_with(edit message, record, signed.0)
+  use_with(edit message, record, signed.1)
+  use_with(edit message, record, floats.0)
+  use_with(edit message, record, floats.1)
+  use_with(edit message, record, array)
+}
