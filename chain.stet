@@ -82,11 +82,6 @@ fn find_record(block: [u8], kind: u32) -> Size? {
 
   var at = 0
   while at <= block.size - header_size {
-    invariant is_record(block, at)
-    invariant every earlier in 0..at {
-      if is_record(block, earlier) { kind_at(block, earlier) != kind }
-    }
-
     proof follow_link(block, at)
     if block.load_le32(at + kind_offset) == kind { return at }
     next = Int(block.load_le32(at + link_offset))

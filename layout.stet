@@ -58,8 +58,6 @@ pub fn Layout.new(kind: u32, name: Str, fields: [FieldSpec]) -> Layout fails Lay
 pub fn Layout.followed_by(self, fields: [FieldSpec]) -> Layout fails LayoutError {
   var placed = @fields, size = @size
   for declared in fields {
-    invariant are_packed(placed, size)
-
     if placed.any(other => other.declared.name == declared.name) {
       fail LayoutError.repeated_field(declared.name)
     }

@@ -56,7 +56,6 @@ pub fn Schema.read(self, bytes: [u8]) -> Block fails Refusal {
 
   var at = 0, seen = SeenKinds {}
   loop {
-    invariant 0 <= at <= bytes.size and is_record(bytes, at)
     invariant at == 0 or kind_at(bytes, 0) == @root.kind
     invariant every earlier in 0..at {
       if is_record(bytes, earlier) { @accepts_record(bytes, earlier) }

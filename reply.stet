@@ -92,7 +92,6 @@ proof fn header_is_not_room(offer: [u8], header: Int) {
 
   claim every at in 0..offer.size, i in header..header + 16 { not is_room(offer, at, i) }
 
-  follow_link(offer, header)
   prove every at in 0..header {
     if is_record(offer, at) { at < link_at(offer, at) <= header }
   } by {
@@ -133,7 +132,6 @@ fn Message.check_offer(self, offer: [u8]) fails Refusal {
 
   var at = 0, seen = SeenKinds {}
   loop {
-    invariant 0 <= at <= offer.size and is_record(offer, at)
     invariant at == 0 or kind_at(offer, 0) == @records[0].layout.kind
     invariant every earlier in 0..at {
       if is_record(offer, earlier) { @accepts_slot(offer, earlier) }

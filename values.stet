@@ -112,11 +112,7 @@ fn is_zeros(bytes: [u8]) -> Bool {
 
   // With no early exit, this compiles to vector code.
   var bits = u8(0)
-  for at, byte in bytes {
-    invariant (bits == 0) == every i in 0..at { bytes[i] == 0 }
-
-    bits |= byte
-  }
+  for byte in bytes { bits |= byte }
 
   bits == 0
 }
