@@ -5,10 +5,10 @@ import ./paramblock { Field, Message, Record, Value }
 
 // A value reads back as it was written, and its bytes are zeros just when it's the default. So a
 // change can't hide in a tail of zeros.
-fn is_stored_faithfully<T: Value + Plain>(value: T, default: T) -> ProofOnly<Bool> {
+fn is_stored_faithfully<T: Value + Plain>(value: T, default: T, filler: u8) -> ProofOnly<Bool> {
   claim result
 
-  var bytes = List.filled(T.width, u8(0))
+  var bytes = List.filled(T.width, filler)
   value.encode(default, edit bytes)
   proof_only(
     identical(T.decode(bytes, default), value)
@@ -19,7 +19,7 @@ fn is_stored_faithfully<T: Value + Plain>(value: T, default: T) -> ProofOnly<Boo
 fn use_with<T: Value + Plain>(edit message: Message, record: Record, field: Field<T>) {
   value = record.get(field)
   message.set(field, value)
-  _ = is_stored_faithfully(value, field.default)
+  _ = is_stored_faithfully(value, field.default, 0)
 }
 
 pub fn use_with_every_type(

@@ -105,6 +105,7 @@ pub fn Block.root(self) -> Record {
   claim result.is_at(@bytes, 0)
   claim never panics
   claim never allocates
+  claim terminates
 
   @record_at(0)
 }
@@ -131,8 +132,18 @@ fn not_in_schema() -> never { panic("the schema has no layout of this kind") }
 
 // The kinds of the optional extensions that the schema doesn't know, in the order that they came.
 pub fn Block.skipped(self) -> List<u32> {
+  claim never panics
+  claim terminates
+
+  proof follow_link(@bytes, 0)
   var kinds = List<u32>(), at = Int(@bytes.load_le32(link_offset))
   while at != 0 {
+    invariant at == 0 or is_record(@bytes, at)
+    invariant kinds.size <= at or at == 0
+    decreases if at == 0 { 0 } else { @bytes.size - at }
+
+    proof follow_link(@bytes, at)
+
     kind = @bytes.load_le32(at + kind_offset)
     if @schema.layout_of(kind) is none { kinds.push(kind) }
     at = @bytes.load_le32(at + link_offset)
@@ -159,6 +170,7 @@ pub fn Record.get<T: Value + Plain>(self, field: Field<T>) -> T {
   claim if field.offset + T.width > @bytes.size { identical(result, field.default) }
   claim never panics
   claim never allocates
+  claim terminates
 
   if not @has(field) { return field.default }
   T.decode(@bytes[field.offset..field.offset + T.width], field.default)
