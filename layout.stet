@@ -48,6 +48,17 @@ type PlacedField { declared: FieldSpec, start: RecordSize, end: RecordSize }
 // A mistake in declaring or looking up fields. In a `const`, it stops the build.
 pub type LayoutError = repeated_field(Text) | no_such_field(Text) | wrong_type(Text) | too_large
 
+LayoutError is Shown {
+  fn text(self) -> Text {
+    match self {
+      :repeated_field(name) => "two fields are named {name}"
+      :no_such_field(name) => "no field is named {name}"
+      :wrong_type(name) => "the field {name} has another type"
+      :too_large => "the record's size doesn't fit in a u32"
+    }
+  }
+}
+
 // Declares the first version of a record.
 pub fn Layout.new(kind: u32, name: Str, fields: [FieldSpec]) -> Layout fails LayoutError {
   Layout { kind, name, size: header_size, fields: [] }.followed_by(fields)

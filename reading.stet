@@ -8,6 +8,10 @@ pub type Schema { root: Layout, extensions: List<Layout> }
 // Two of a schema's layouts have this kind. In a `const`, that stops the build.
 pub data RepeatedKind { kind: u32 }
 
+RepeatedKind is Shown {
+  fn text(self) -> Text { "two layouts have kind {@kind}" }
+}
+
 pub fn Schema.new(root: Layout, extensions: [Layout] = []) -> Schema fails RepeatedKind {
   var kinds = Set.of([root.kind])
   for layout in extensions {

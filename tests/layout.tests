@@ -48,3 +48,19 @@ test "mistakes in declaring or looking up a field are refused" {
   expect setup_v2.field<u32>("gain") fails :wrong_type("gain")
   expect setup_v2.field<[u8; 4]>("rate") fails :wrong_type("rate")
 }
+
+test "a mistake in a declaration can be shown" {
+  errors: List<paramblock.LayoutError> = [
+    :repeated_field("a"),
+    :no_such_field("a"),
+    :wrong_type("a"),
+    :too_large,
+  ]
+  expect errors.map(error => "{error}") == [
+    "two fields are named a",
+    "no field is named a",
+    "the field a has another type",
+    "the record's size doesn't fit in a u32",
+  ]
+  expect "{paramblock.RepeatedKind { kind: 3 }}" == "two layouts have kind 3"
+}
