@@ -87,4 +87,4 @@ The rest is tested, by examples and against plain models on generated versions a
 
 ## Speed
 
-For a block of four records, bench/main.stet measured about 30 ns to read it and get three fields, 60 ns to reply, 130 ns to reduce it and 500 ns to build it. Reading or replying to the largest block, 4 GiB of empty extensions, takes under 3 s. A kind is found by a linear search, which suits schemas of dozens of extensions and not many thousands. Build the benchmark with `stet build bench/main.stet`, and the demo likewise.
+For a block of four records, bench/main.stet measured 30 to 40 ns to read it and get three fields, 60 to 80 ns to reply, under 200 ns to reduce it and under 1 µs to build it. Reading or replying to the largest block, 4 GiB of empty extensions, takes under 3 s. A kind is found by a linear search, which suits schemas of dozens of extensions and not many thousands. Build the benchmark with `stet build bench/main.stet`, and the demo likewise.
