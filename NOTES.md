@@ -4,6 +4,7 @@
 - **What does a zero mean when a field's default isn't zero?** SPEC.md accepts an unknown tail of zeros, and also supplies defaults. If a gain defaults to 1.0 and a new host asks for 0.0, an old plugin would see zeros, accept them and play at full volume. So each field is stored XOR its default, and zero bytes always mean "the default". The price is that a peer in another language has to do the same for any default that isn't zero, and that a published default can never change.
 - **Which bytes?** SPEC.md names no existing plugin format, so the package has its own, which README.md describes. Links are offsets inside one buffer, and not pointers.
 - **May a request be reduced by dropping a field of a required extension?** Here it may, since the receiver still knows the extension. The loss is listed and marked as required, and the sender decides.
+- **Does anyone need a NaN's sign or payload?** Stet's floats have only one NaN, so no `get` of an F32 or an F64 can return another, and a peer's 0xffc5fd16 reads as 0x7fc00000. It's accepted, since it still means "not a number". A side that needs the pattern can declare the field as a u32 or a u64 whose default is the float's bits, which is the same on the wire.
 
 ## Rules that must always hold
 1. A setting that I changed is never silently ignored. If a record that the receiver knows has anything but zeros past the fields that it knows, the call is refused.
@@ -19,7 +20,7 @@
 - A kind that the receiver knows may appear only once in a block. Unknown optional kinds may repeat.
 - A flag bit other than "required" is refused on any record, since it may ask for something. The required bit means nothing on the first record.
 - Bytes between records and after the last one are never read or written.
-- A float keeps its exact bits, so -0.0 is a change from a default of 0.0.
+- A float that isn't a NaN keeps its exact bits, so -0.0 is a change from a default of 0.0. Every NaN reads as a NaN, and is sent as 0x7fc00000, or 0x7ff8000000000000 in an F64.
 - A reply is refused if the caller marked a record required and the answer lacks it, or the answer marks one required and the caller didn't offer it. A record that's offered but too short gives a trimmed reply, even if it's required.
 - A reply keeps the caller's flags, and leaves the bytes past its last whole field as they were.
 - Dropping a field that has its default isn't a loss. Dropping an extension always is, since its presence may be the request.

@@ -16,6 +16,28 @@ fn is_stored_faithfully<T: Value + Plain>(value: T, default: T, filler: u8) -> P
   )
 }
 
+// Whatever pattern a peer sends for a float is read exactly, unless it's one of the NaNs, which are
+// the patterns above infinity's. Stet has only one NaN, so those all read as that.
+pub proof fn f32_keeps_its_bits(bytes: [u8], default: F32) {
+  require bytes.size == 4
+
+  spec sent = bytes.load_le32(0) ^ default.bits()
+  spec value = F32.decode(bytes, default)
+  claim if (sent & 0x7fff_ffff) > 0x7f80_0000 { value.is_nan() } else { value.bits() == sent }
+}
+
+pub proof fn f64_keeps_its_bits(bytes: [u8], default: F64) {
+  require bytes.size == 8
+
+  spec sent = bytes.load_le64(0) ^ default.bits()
+  spec value = F64.decode(bytes, default)
+  claim if (sent & 0x7fff_ffff_ffff_ffff) > 0x7ff0_0000_0000_0000 {
+    value.is_nan()
+  } else {
+    value.bits() == sent
+  }
+}
+
 fn use_with<T: Value + Plain>(edit message: Message, record: Record, field: Field<T>) {
   value = record.get(field)
   message.set(field, value)

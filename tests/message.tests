@@ -91,3 +91,16 @@ test "a float or an array reads as it was set" (
   expect sent_and_read(b.0, b.1).bits() == b.1.bits()
   expect sent_and_read(c.0, c.1) == c.1
 }
+
+test "a negative zero is a change, and a NaN is sent as the standard one" {
+  layout = Layout(1, "floats", [field("narrow", F32(0.0)), field("wide", F64(0.0))])
+  (value, narrow, wide) = each(
+    (-0.0, u32(0x8000_0000), u64(0x8000_0000_0000_0000)),
+    (F64.from_bits(0xfff8_0000_dead_beef), u32(0x7fc0_0000), u64(0x7ff8_0000_0000_0000)),
+  )
+
+  var message = Message(layout)
+  message.set(layout.field<F32>("narrow"), F32(value))
+  message.set(layout.field<F64>("wide"), value)
+  expect message.bytes() == raw(1, concat([narrow.le_bytes(), wide.le_bytes()]))
+}

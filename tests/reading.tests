@@ -1,4 +1,4 @@
-import paramblock { Schema }
+import paramblock { Schema, field }
 import sim
 import tasks
 import ./studio { raw, old_side, new_side, setup_v1, setup_v2, rate, channels, gain, position }
@@ -107,4 +107,15 @@ test "every refusal is worded differently, and names its record" {
   ]
   texts = refusals.map(refusal => "{refusal}")
   expect texts.all(text => text.contains(" 77")) and Set.of(texts).size == texts.size
+}
+
+test "every NaN reads as the one NaN that Stet has, and a u32 keeps the pattern" {
+  pattern = u32(each(0xffc5_fd16, 0x7fc0_0000, 0x7f80_0001, 0xffff_ffff))
+  bytes = raw(1, List.filled(6, u8(0)) + (pattern ^ F32(1.0).bits()).le_bytes())
+  expect new_side.read(bytes).root().get(gain).bits() == 0x7fc0_0000
+  expect old_side.read(bytes) fails :unknown_tail(1)
+
+  as_bits = setup_v1.followed_by([field("gain", F32(1.0).bits())])
+  schema = Schema(as_bits)
+  expect schema.read(bytes).root().get(as_bits.field<u32>("gain")) == pattern
 }
