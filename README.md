@@ -49,7 +49,7 @@ demo/main.stet goes on to extensions, refusals and replies in both directions.
 | Reply | `message.reply_into(edit space)` |
 | Reduce a request | `message.reduce_for(description)` |
 
-A field is a u8, u16, u32, u64, i32, Int, F32 or F64, or an array of those. Bad bytes from the other side fail with a `Refusal`. A mistake of your own panics, such as setting a field whose record isn't in the message.
+A field is a u8, u16, u32, u64, i32, Int, F32 or F64, or an array of those. Bad bytes from the other side fail with a `Refusal`. A mistake of your own panics, such as setting a field whose record isn't in the message, or using a handle from another layout of the same kind where this one has a different field.
 
 ## The format
 

@@ -2,6 +2,8 @@
 
 part of paramblock
 
+import fnv
+
 // Every record begins with a header of four u32s: its size, its kind, a link and flags.
 pub const header_size = 16
 
@@ -42,8 +44,14 @@ spec fn start_after(fields: [PlacedField], count: Int) -> Int {
   if 0 < count <= fields.size { fields[count - 1].end } else { 16 }
 }
 
-// A field that takes up the bytes `start..end` of its record.
-type PlacedField { declared: FieldSpec, start: RecordSize, end: RecordSize }
+// A field that takes up the bytes `start..end` of its record. Its fingerprint is a hash of its own
+// declaration and of all those before it, so that one comparison tells a version of the same record
+// from a fork. That's only to catch a programmer's mistakes, so the hash needn't be a secure one.
+type PlacedField { declared: FieldSpec, start: RecordSize, end: RecordSize, fingerprint: u64 }
+
+fn FieldSpec.fingerprint_after(self, earlier: u64) -> u64 {
+  fnv.hash_64(@default, fnv.hash_64("{earlier} {@name.size} {@name} {@type_name} "))
+}
 
 // A mistake in declaring or looking up fields. In a `const`, it stops the build.
 pub type LayoutError = repeated_field(Text) | no_such_field(Text) | wrong_type(Text) | too_large
@@ -74,30 +82,57 @@ pub fn Layout.followed_by(self, fields: [FieldSpec]) -> Layout fails LayoutError
     }
 
     end = RecordSize.of(size + declared.default.size) else fail LayoutError.too_large
-    placed.push(PlacedField { declared, start: size, end })
+    fingerprint = declared.fingerprint_after(placed.last()?.fingerprint else 0)
+    placed.push(PlacedField { declared, start: size, end, fingerprint })
     size = end
   }
 
   Layout { kind: @kind, name: @name, size, fields: placed }
 }
 
-// A handle for getting or setting a field. It works with every version of the field's record.
+// Whether one of two layouts of a kind begins with all of the other's fields.
+fn Layout.is_version_of(self, other: Layout) -> Bool {
+  shared = min(@fields.size, other.fields.size)
+  shared == 0 or @fields[shared - 1].fingerprint == other.fields[shared - 1].fingerprint
+}
+
+// A handle for getting or setting a field. It works with every version of the field's record, and
+// using it where a layout has another field in its place panics.
 pub type Field<T> {
   pub readonly kind: u32,
 
   // Where the field starts, counted from the start of its record's header.
   pub readonly offset: RecordSize,
   pub readonly default: T,
+  index: Size,
+  fingerprint: u64,
 }
 
 // Looks up a field by name. Do that once, as in `const gain = setup.field<F32>("gain")`.
 pub fn Layout.field<T: Value>(self, name: Str) -> Field<T> fails LayoutError {
-  placed = @fields.first_where(each => each.declared.name == name)
-    else fail LayoutError.no_such_field(name)
+  index =
+    @fields.find_where(each => each.declared.name == name) else fail LayoutError.no_such_field(name)
+  placed = @fields[index]
   if placed.declared.type_name != T.type_name() { fail LayoutError.wrong_type(name) }
 
-  Field { kind: @kind, offset: placed.start, default: T.decode(placed.declared.default, T.zero) }
+  default = T.decode(placed.declared.default, T.zero)
+  Field { kind: @kind, offset: placed.start, default, index, fingerprint: placed.fingerprint }
 }
+
+// Whether a handle of this layout's kind is for one of its fields.
+fn Layout.has_field<T: Value>(self, field: Field<T>) -> Bool {
+  @fields.get(field.index) is some(placed)
+    and placed.fingerprint == field.fingerprint
+    and placed.start == field.offset
+    and placed.end == field.offset + T.width
+}
+
+// Whether it's for a field that comes after all of this layout's, as a later version's would.
+fn Layout.is_too_old_for<T>(self, field: Field<T>) -> Bool {
+  field.index >= @fields.size and field.offset >= @size
+}
+
+fn from_another_layout() -> never { panic("the field is from another layout of this kind") }
 
 // Returns where the last field ends that lies wholly within a record of `room` bytes.
 fn Layout.whole_fields_within(self, room: RecordSize) -> RecordSize {

@@ -37,7 +37,8 @@ pub fn Message.set<T: Value>(edit self, field: Field<T>, value: T) {
   claim never allocates
 
   record = @record_of(field.kind) else panic("the message has no record of this field's kind")
-  if field.offset + T.width > record.layout.size { panic("the record is too old for this field") }
+  if record.layout.is_too_old_for(field) { panic("the record is too old for this field") }
+  if not record.layout.has_field(field) { from_another_layout() }
 
   start = record.at + field.offset
   value.encode(field.default, edit @block[start..start + T.width])

@@ -111,11 +111,11 @@ pub fn Block.root(self) -> Record {
   claim never allocates
   claim terminates
 
-  @record_at(0)
+  @record_at(0, @schema.root)
 }
 
-// Returns none if the sender left this extension out. The layout's kind has to be in the schema,
-// since no other record's tail has been checked.
+// Returns none if the sender left this extension out. The schema has to have a version of the
+// layout, since no other record's tail has been checked.
 pub fn Block.extension(self, layout: Layout) -> Record? {
   from self
   claim (result is not none) == has_kind(@bytes, layout.kind)
@@ -125,14 +125,19 @@ pub fn Block.extension(self, layout: Layout) -> Record? {
   }
 
   claim never panics except [not_in_schema]
+  claim if @schema.layout_of(layout.kind) is some(ours) and ours.is_version_of(layout) {
+    not_in_schema never called
+  }
+
   claim never allocates
   claim terminates
 
-  if @schema.layout_of(layout.kind) is none { not_in_schema() }
-  @record_at(try find_record(@bytes, layout.kind))
+  known = @schema.layout_of(layout.kind) else not_in_schema()
+  if not known.is_version_of(layout) { not_in_schema() }
+  @record_at(try find_record(@bytes, layout.kind), known)
 }
 
-fn not_in_schema() -> never { panic("the schema has no layout of this kind") }
+fn not_in_schema() -> never { panic("the schema has no version of this layout") }
 
 // The kinds of the optional extensions that the schema doesn't know, in the order that they came.
 pub fn Block.skipped(self) -> List<u32> {
@@ -154,12 +159,12 @@ pub fn Block.skipped(self) -> List<u32> {
   kinds
 }
 
-fn Block.record_at(self, at: Size) -> Record {
-  Record { kind: @bytes.load_le32(at + kind_offset), bytes: @bytes[at..at + @bytes.load_le32(at)] }
+fn Block.record_at(self, at: Size, layout: Layout) -> Record {
+  Record { kind: layout.kind, layout, bytes: @bytes[at..at + @bytes.load_le32(at)] }
 }
 
-// One record of an accepted block.
-pub type Record { pub readonly kind: u32, bytes: [u8] }
+// One record of an accepted block, with the schema's layout for it.
+pub type Record { pub readonly kind: u32, layout: read Layout, bytes: [u8] }
 
 spec fn Record.is_at(self, block: [u8], at: Int) -> Bool {
   end = at + size_at(block, at)
@@ -170,7 +175,11 @@ spec fn Record.is_at(self, block: [u8], at: Int) -> Bool {
 pub fn Record.get<T: Value + Plain>(self, field: Field<T>) -> T {
   require field.kind == @kind
   claim if field.offset + T.width > @bytes.size { identical(result, field.default) }
-  claim never panics
+  claim never panics except [from_another_layout]
+  claim if @layout.has_field(field) or @layout.is_too_old_for(field) {
+    from_another_layout never called
+  }
+
   claim never allocates
   claim terminates
 
@@ -182,6 +191,9 @@ pub fn Record.get<T: Value + Plain>(self, field: Field<T>) -> T {
 // is the default" from "there's no answer".
 pub fn Record.has<T: Value>(self, field: Field<T>) -> Bool {
   require field.kind == @kind
+
+  // Past the schema's own fields there are only zeros, so any handle reads its default there.
+  if not (@layout.has_field(field) or @layout.is_too_old_for(field)) { from_another_layout() }
 
   field.offset + T.width <= @bytes.size
 }

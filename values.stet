@@ -91,7 +91,8 @@ Array<T: Value + Plain, n> is Value {
   zero = [T.zero; n]
   fn type_name() -> Text { "[{T.type_name()}; {n}]" }
 
-  fn decode(bytes: [u8], default: [T; n]) -> [T; n] {
+  // This is inline so that its slices are proved from the size of what each caller passes.
+  inline fn decode(bytes: [u8], default: [T; n]) -> [T; n] {
     var items = default
     for i in 0..n {
       items[i] = T.decode(bytes[i * T.width..(i + 1) * T.width], default[i])

@@ -1,0 +1,94 @@
+// A handle works with every version of its record, and with no other layout of the same kind.
+
+import paramblock { Field, FieldSpec, Layout, Message, Schema, Value, field }
+import sim
+import tasks
+
+const rate = field("rate", u32(48_000))
+const gain = field("gain", F32(1.0))
+const root = Layout(9, "root", [])
+const v1 = Layout(1, "setup", [rate])
+const v2 = v1.followed_by([gain])
+const v3 = v2.followed_by([field("pan", u8(64))])
+const fork = v1.followed_by([field("bypass", u32(0))])
+
+fn set_in<T: Value>(layout: Layout, handle: Field<T>) {
+  var message = Message(layout)
+  message.set(handle, handle.default)
+}
+
+fn get_from<T: Value + Plain>(layout: Layout, handle: Field<T>) -> T {
+  schema = Schema(layout)
+  blank = schema.blank()
+  schema.read(blank).root().get(handle)
+}
+
+fn is_in<T: Value>(layout: Layout, handle: Field<T>) -> Bool {
+  schema = Schema(layout)
+  blank = schema.blank()
+  schema.read(blank).root().has(handle)
+}
+
+fn finds_extension(known: Layout, asked: Layout) -> Bool {
+  schema = Schema(root, [known])
+  blank = schema.blank()
+  schema.read(blank).extension(asked) is not none
+}
+
+fn expect_refused_by_v2<T: Value + Plain>(fields: [FieldSpec], name: Str) {
+  sim.allow_panics(4)
+  other = Layout(1, "setup", fields)
+  handle = other.field<T>(name)
+  expect tasks.isolated(() => set_in(v2, handle)) fails tasks.StopReport { .. }
+  expect tasks.isolated(() => get_from(v2, handle)) fails tasks.StopReport { .. }
+  expect tasks.isolated(() => is_in(v2, handle)) fails tasks.StopReport { .. }
+  expect tasks.isolated(() => finds_extension(v2, other)) fails tasks.StopReport { .. }
+}
+
+test "a handle from a fork can't change the field that's in its place" {
+  sim.allow_panics(1)
+  expect tasks.isolated(() => {
+    var message = Message(v2)
+    message.set(fork.field<u32>("bypass"), 1)
+  }) fails tasks.StopReport { .. }
+}
+
+test "a handle is refused if its field differs in name, type or default" {
+  expect_refused_by_v2<u32>([rate, field("bypass", u32(0))], "bypass")
+  expect_refused_by_v2<F32>([rate, field("trim", F32(1.0))], "trim")
+  expect_refused_by_v2<u32>([rate, field("gain", F32(1.0).bits())], "gain")
+  expect_refused_by_v2<F32>([rate, field("gain", F32(0.5))], "gain")
+}
+
+test "a handle is refused if the fields before it differ" {
+  expect_refused_by_v2<F32>([field("frames", u32(512)), gain], "gain")
+  expect_refused_by_v2<F32>([gain, rate], "gain")
+  expect_refused_by_v2<u32>([rate, field("a", u8(0)), field("b", u32(0))], "b")
+}
+
+test "a handle for a field that two layouts share works with both" {
+  var message = Message(v2)
+  message.set(each(v1, v3, fork).field<u32>("rate"), 96_000)
+  message.set(Layout(1, "declared again", [rate, gain]).field<F32>("gain"), 0.5)
+
+  schema = Schema(v2)
+  setup = schema.read(message.bytes()).root()
+  expect setup.get(each(v1, v3, fork).field<u32>("rate")) == 96_000
+  expect setup.get(v3.field<F32>("gain")) == 0.5
+}
+
+test "a handle that's newer than the schema reads as its default" {
+  expect get_from(each(v1, v2), v3.field<u8>("pan")) == 64
+}
+
+test "an extension can be asked for by any of its versions" {
+  empty = Layout(1, "setup", [])
+  expect finds_extension(each(empty, v1, v2, v3), each(empty, v1, v2, v3))
+}
+
+test "a handle of another kind is refused" {
+  sim.allow_panics(2)
+  handle = Layout(2, "setup", [rate]).field<u32>("rate")
+  expect tasks.isolated(() => get_from(v1, handle)) fails tasks.StopReport { .. }
+  expect tasks.isolated(() => is_in(v1, handle)) fails tasks.StopReport { .. }
+}
