@@ -37,6 +37,15 @@ spec fn is_first_of_its_kind(block: [u8], at: Int) -> Bool {
   }
 }
 
+// Every record has a sound header, so none overlap or leave the block, and no kind comes twice.
+spec fn is_well_formed(block: [u8]) -> Bool {
+  every at: Int {
+    if is_record(block, at) {
+      has_sound_header(block, at) and is_first_of_its_kind(block, at)
+    }
+  }
+}
+
 spec fn has_kind(block: [u8], kind: Int) -> Bool {
   any at: Int { is_record(block, at) and kind_at(block, at) == kind }
 }
@@ -64,4 +73,30 @@ proof fn chains_join(block: [u8], start: Int, at: Int) {
   }
 
   if start != at { chains_join(block, link_at(block, start), at) }
+}
+
+// Code that builds a chain knows where it put each record. If each of those links to the next, they
+// are the block's records, and there are no others.
+proof fn records_are(block: [u8], starts: [Int]) {
+  require starts.size >= 1, starts[0] == 0, are_linked(block, starts)
+  claim every at: Int { is_record(block, at) == starts.has(at) }
+
+  links_reach(block, starts, 0)
+}
+
+spec fn are_linked(block: [u8], starts: [Int]) -> Bool {
+  every i, at in starts {
+    next = link_at(block, at)
+    0 <= at and if i + 1 < starts.size { at < next and next == starts[i + 1] } else { next == 0 }
+  }
+}
+
+proof fn links_reach(block: [u8], starts: [Int], first: Int) {
+  require 0 <= first < starts.size, are_linked(block, starts)
+  decreases starts.size - first
+  claim every at: Int {
+    leads_to(block, starts[first], at) == any i in first..starts.size { starts[i] == at }
+  }
+
+  if first + 1 < starts.size { links_reach(block, starts, first + 1) }
 }

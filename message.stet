@@ -8,13 +8,38 @@ pub type Need = required | optional
 // A block that's being built, with each record at its layout's full size. Build it once, away from
 // the audio thread, since setting a field and sending it don't allocate.
 pub type Message { block: List<u8>, records: List<PlacedRecord> }
-  claim @records.size >= 1
-  claim every record in @records { record.at + record.layout.size <= @block.size }
+  claim @records.size >= 1 and @records[0].at == 0 and @records[0].need == :required
+  claim every record in @records { record.end() <= @block.size and record.has_header_in(@block) }
+
+  // The records fill the block, in order, and each has its own kind.
+  claim @records[@records.size - 1].end() == @block.size
+  claim every i in 1..@records.size { @records[i - 1].end() == @records[i].at }
+  claim every i, record in @records {
+    every j in 0..i {
+      @records[j].end() <= record.at and @records[j].layout.kind != record.layout.kind
+    }
+  }
 
 type PlacedRecord { layout: Layout, at: Size, need: Need }
 
+spec fn PlacedRecord.end(self) -> Int { @at + @layout.size }
+
+spec fn PlacedRecord.flags(self) -> Int {
+  if @at > 0 and @need == :required { 1 } else { 0 }
+}
+
+spec fn PlacedRecord.has_header_in(self, block: [u8]) -> Bool {
+  size_at(block, @at) == @layout.size
+    and kind_at(block, @at) == @layout.kind
+    and link_at(block, @at) == (if @end() == block.size { 0 } else { @end() })
+    and flags_at(block, @at) == @flags()
+}
+
 // Starts a message with its first record. Every field has its default.
 pub fn Message.new(root: Layout) -> Message {
+  claim result.records.size == 1 and result.records[0].layout == root
+  claim every i in 16..result.block.size { result.block[i] == 0 }
+
   var block = List<u8>()
   put_blank_record(edit block, root, flags: 0)
   Message { block, records: [PlacedRecord { layout: root, at: 0, need: :required }] }
@@ -23,6 +48,14 @@ pub fn Message.new(root: Layout) -> Message {
 // Adds an extension, of a kind that the message doesn't have yet. Every field has its default.
 // Links are u32s, so the records before it have to take less than 4 GiB.
 pub fn Message.add(edit self, layout: Layout, need: Need) {
+  claim @records == old @records + [PlacedRecord { layout, at: old @block.size, need }]
+  claim every i in old @block.size + 16..@block.size { @block[i] == 0 }
+
+  // The fields that were there keep their values.
+  claim every record in old @records {
+    every i in record.at + 16..record.end() { @block[i] == (old @block)[i] }
+  }
+
   if @record_of(layout.kind) is not none { panic("the message already has a record of this kind") }
   if @block.size > u32.max_value() { panic("the message is too long for a link to reach its end") }
 
@@ -45,7 +78,24 @@ pub fn Message.set<T: Value>(edit self, field: Field<T>, value: T) {
 }
 
 // The block to send.
-pub fn Message.bytes(self) -> [u8] { @block }
+pub fn Message.bytes(self) -> [u8] {
+  claim result == @block and is_well_formed(result)
+  claim every at: Int {
+    is_record(result, at) == any record in @records { record.at == at }
+  }
+
+  proof message_is_a_chain(self)
+  @block
+}
+
+proof fn message_is_a_chain(message: Message) {
+  claim is_well_formed(message.block)
+  claim every at: Int {
+    is_record(message.block, at) == any record in message.records { record.at == at }
+  }
+
+  records_are(message.block, message.records.map(record => record.at))
+}
 
 fn Message.record_of(self, kind: u32) -> read PlacedRecord? {
   claim (result is not none) == @records.any(record => record.layout.kind == kind)
@@ -69,6 +119,12 @@ pub fn Schema.blank(self) -> List<u8> {
 }
 
 fn put_blank_record(edit block: List<u8>, layout: Layout, flags: u32) {
+  spec at = old block.size
+  claim block.size == at + layout.size and block[..at] == old block
+  claim size_at(block, at) == layout.size and kind_at(block, at) == layout.kind
+  claim link_at(block, at) == 0 and flags_at(block, at) == flags
+  claim every i in at + 16..block.size { block[i] == 0 }
+
   block.put_le32(u32(layout.size))
   block.put_le32(layout.kind)
   block.put_le32(0)
