@@ -113,9 +113,43 @@ fn Message.bytes_of(self, record: PlacedRecord) -> [u8] {
 // A block with each of the schema's records at its full size, and nothing set. It serves both as
 // the space to offer for a reply, and as a description of what this side understands.
 pub fn Schema.blank(self) -> List<u8> {
+  claim @is_described_by(result)
+  claim every at: Int {
+    if is_record(result, at) {
+      every i in at + 16..at + size_at(result, at) { result[i] == 0 }
+    }
+  }
+
   var message = Message(@root)
-  for layout in @extensions { message.add(layout, :optional) }
+  for count, layout in @extensions {
+    invariant message.records.size == count + 1 and message.records[0].layout == @root
+    invariant every i in 1..=count {
+      message.records[i].layout == @extensions[i - 1] and message.records[i].need == :optional
+    }
+
+    invariant every record in message.records {
+      every i in record.at + 16..record.end() { message.block[i] == 0 }
+    }
+
+    message.add(layout, :optional)
+  }
+
+  proof message_is_a_chain(message)
   take message.block
+}
+
+// The block has an optional record of the full size for each layout, and no others.
+spec fn Schema.is_described_by(self, block: [u8]) -> Bool {
+  is_well_formed(block)
+    and kind_at(block, 0) == @root.kind
+    and every layout in @extensions { has_kind(block, layout.kind) }
+    and every at: Int {
+      if is_record(block, at) {
+        @layout_of(u32(kind_at(block, at))) is some(layout)
+          and size_at(block, at) == layout.size
+          and flags_at(block, at) == 0
+      }
+    }
 }
 
 fn put_blank_record(edit block: List<u8>, layout: Layout, flags: u32) {

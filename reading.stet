@@ -4,6 +4,13 @@ part of paramblock
 
 // All that a receiver understands of one call: its first record, and its extensions.
 pub type Schema { root: Layout, extensions: List<Layout> }
+  claim are_distinct(@root, @extensions)
+
+spec fn are_distinct(root: Layout, extensions: [Layout]) -> Bool {
+  every i, layout in extensions {
+    layout.kind != root.kind and every j in 0..i { extensions[j].kind != layout.kind }
+  }
+}
 
 // Two of a schema's layouts have this kind. In a `const`, that stops the build.
 pub data RepeatedKind { kind: u32 }
@@ -13,8 +20,15 @@ RepeatedKind is Shown {
 }
 
 pub fn Schema.new(root: Layout, extensions: [Layout] = []) -> Schema fails RepeatedKind {
+  claim succeeds == are_distinct(root, extensions)
+  claim if succeeds { result.root == root and result.extensions == extensions }
+
   var kinds = Set.of([root.kind])
-  for layout in extensions {
+  for count, layout in extensions {
+    invariant every kind: u32 {
+      kinds.has(kind) == (kind == root.kind or any i in 0..count { extensions[i].kind == kind })
+    }
+
     if kinds.has(layout.kind) { fail RepeatedKind { kind: layout.kind } }
     kinds.add(layout.kind)
   }
