@@ -30,6 +30,9 @@ pub type Layout {
   fields: List<PlacedField>,
 }
   claim are_packed(@fields, @size)
+  claim every i, placed in @fields {
+    every j in 0..i { @fields[j].declared.name != placed.declared.name }
+  }
 
 // The fields take up all of a record of `size` bytes after its header, in order.
 spec fn are_packed(fields: [PlacedField], size: Int) -> Bool {
@@ -69,14 +72,27 @@ LayoutError is Shown {
 
 // Declares the first version of a record.
 pub fn Layout.new(kind: u32, name: Str, fields: [FieldSpec]) -> Layout fails LayoutError {
+  claim if succeeds {
+    result.kind == kind and result.fields.map(placed => placed.declared) == fields
+  }
+
   Layout { kind, name, size: header_size, fields: [] }.followed_by(fields)
 }
 
 // Declares the next version of a record. Records grow only at the end, so this is the only way to
 // change one.
 pub fn Layout.followed_by(self, fields: [FieldSpec]) -> Layout fails LayoutError {
+  claim if succeeds { result.kind == @kind and result.begins_with(self) }
+  claim if succeeds {
+    result.fields.size == @fields.size + fields.size
+      and every i, declared in fields { result.fields[@fields.size + i].declared == declared }
+  }
+
   var placed = @fields, size = @size
-  for declared in fields {
+  for count, declared in fields {
+    invariant placed.size == @fields.size + count and placed[..@fields.size] == @fields
+    invariant every i in 0..count { placed[@fields.size + i].declared == fields[i] }
+
     if placed.any(other => other.declared.name == declared.name) {
       fail LayoutError.repeated_field(declared.name)
     }
@@ -90,7 +106,9 @@ pub fn Layout.followed_by(self, fields: [FieldSpec]) -> Layout fails LayoutError
   Layout { kind: @kind, name: @name, size, fields: placed }
 }
 
-// Whether one of two layouts of a kind begins with all of the other's fields.
+spec fn Layout.begins_with(self, earlier: Layout) -> Bool { earlier.fields.is_prefix_of(@fields) }
+
+// Whether one of two layouts of a kind begins with the other, going by their fingerprints.
 fn Layout.is_version_of(self, other: Layout) -> Bool {
   shared = min(@fields.size, other.fields.size)
   shared == 0 or @fields[shared - 1].fingerprint == other.fields[shared - 1].fingerprint
@@ -110,17 +128,31 @@ pub type Field<T> {
 
 // Looks up a field by name. Do that once, as in `const gain = setup.field<F32>("gain")`.
 pub fn Layout.field<T: Value>(self, name: Str) -> Field<T> fails LayoutError {
+  claim succeeds == any placed in @fields { placed.declared.is_of<T>(name) }
+  claim if succeeds {
+    result.kind == @kind
+      and @has_field(result)
+      and @fields[result.index].declared.is_of<T>(name)
+      and identical(result.default, T.decode(@fields[result.index].declared.default, T.zero))
+  }
+
   index =
     @fields.find_where(each => each.declared.name == name) else fail LayoutError.no_such_field(name)
   placed = @fields[index]
-  if placed.declared.type_name != T.type_name() { fail LayoutError.wrong_type(name) }
+  if placed.declared.type_name != T.type_name() or placed.declared.default.size != T.width {
+    fail LayoutError.wrong_type(name)
+  }
 
   default = T.decode(placed.declared.default, T.zero)
   Field { kind: @kind, offset: placed.start, default, index, fingerprint: placed.fingerprint }
 }
 
+spec fn FieldSpec.is_of<T: Value>(self, name: Str) -> Bool {
+  @name == name and @type_name == T.type_name() and @default.size == T.width
+}
+
 // Whether a handle of this layout's kind is for one of its fields.
-fn Layout.has_field<T: Value>(self, field: Field<T>) -> Bool {
+internal fn Layout.has_field<T: Value>(self, field: Field<T>) -> Bool {
   @fields.get(field.index) is some(placed)
     and placed.fingerprint == field.fingerprint
     and placed.start == field.offset

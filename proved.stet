@@ -1,7 +1,7 @@
 // Rules that compare several calls. Generic code is proved only for the types that it's used with,
 // so this file also uses it with every type of number, and with an array.
 
-import ./paramblock { Field, Message, Record, Value }
+import ./paramblock { Field, FieldSpec, Layout, Message, Record, Value }
 
 // A value reads back as it was written, and its bytes are zeros just when it's the default. So a
 // change can't hide in a tail of zeros.
@@ -38,27 +38,39 @@ pub proof fn f64_keeps_its_bits(bytes: [u8], default: F64) {
   }
 }
 
-fn use_with<T: Value + Plain>(edit message: Message, record: Record, field: Field<T>) {
+// A handle that was looked up in one version of a record fits every later one.
+fn fits_later_versions<T: Value>(layout: Layout, name: Str, more: [FieldSpec]) -> Bool {
+  claim if succeeds { result }
+
+  layout.followed_by(more).has_field(layout.field<T>(name))
+}
+
+// All that the rules above are about, apart from a field.
+pub data Call { message: Message, layout: Layout, name: Text, more: List<FieldSpec> }
+
+fn use_with<T: Value + Plain>(call: Call, record: Record, field: Field<T>) {
   value = record.get(field)
+  var message = copy call.message
   message.set(field, value)
   _ = is_stored_faithfully(value, field.default, 0)
+  _ = fits_later_versions<T>(call.layout, call.name, call.more)
 }
 
 pub fn use_with_every_type(
-  edit message: Message,
+  call: Call,
   record: Record,
   unsigned: (Field<u8>, Field<u16>, Field<u32>, Field<u64>),
   signed: (Field<i32>, Field<Int>),
   floats: (Field<F32>, Field<F64>),
   array: Field<[u8; 4]>,
 ) {
-  use_with(edit message, record, unsigned.0)
-  use_with(edit message, record, unsigned.1)
-  use_with(edit message, record, unsigned.2)
-  use_with(edit message, record, unsigned.3)
-  use_with(edit message, record, signed.0)
-  use_with(edit message, record, signed.1)
-  use_with(edit message, record, floats.0)
-  use_with(edit message, record, floats.1)
-  use_with(edit message, record, array)
+  use_with(call, record, unsigned.0)
+  use_with(call, record, unsigned.1)
+  use_with(call, record, unsigned.2)
+  use_with(call, record, unsigned.3)
+  use_with(call, record, signed.0)
+  use_with(call, record, signed.1)
+  use_with(call, record, floats.0)
+  use_with(call, record, floats.1)
+  use_with(call, record, array)
 }
