@@ -67,14 +67,62 @@ pub fn Message.add(edit self, layout: Layout, need: Need) {
 
 // Sets a field. The message has to have its record, in a version that has the field.
 pub fn Message.set<T: Value>(edit self, field: Field<T>, value: T) {
+  // It stores the value in one of the record's own fields, and changes nothing else.
+  spec first = (old self).start_of(field)
+  claim @has_field(field) and @records == old @records and @block.size == old @block.size
+  claim field.holds(@block[first..first + T.width], value)
+  claim every i in 0..@block.size { @block[i] == (old @block)[i] or first <= i < first + T.width }
+
+  // So every other field keeps its value.
+  claim every record in @records {
+    every index, placed in record.layout.fields {
+      if record.layout.kind != field.kind or index != field.index {
+        every i in record.at + placed.start..record.at + placed.end { @block[i] == (old @block)[i] }
+      }
+    }
+  }
+
+  claim never panics except [no_such_record, record_is_too_old, from_another_layout]
+  claim if (old self).has_field(field) {
+    no_such_record never called
+      and record_is_too_old never called
+      and from_another_layout never called
+  }
+
   claim never allocates
 
-  record = @record_of(field.kind) else panic("the message has no record of this field's kind")
-  if record.layout.is_too_old_for(field) { panic("the record is too old for this field") }
+  record = @record_of(field.kind) else no_such_record()
+  if record.layout.is_too_old_for(field) { record_is_too_old() }
   if not record.layout.has_field(field) { from_another_layout() }
 
   start = record.at + field.offset
-  value.encode(field.default, edit @block[start..start + T.width])
+  field.store(value, edit @block[start..start + T.width])
+}
+
+fn Field.store<T: Value>(self, value: T, edit bytes: [u8]) {
+  proved require bytes.size == T.width
+  claim @holds(bytes, value)
+
+  value.encode(@default, edit bytes)
+}
+
+// The bytes read as this value, and they're zeros just if it's the default.
+spec fn Field.holds<T: Value>(self, bytes: [u8], value: T) -> Bool {
+  opaque
+  bytes.size == T.width
+    and identical(T.decode(bytes, @default), value)
+    and (every byte in bytes { byte == 0 }) == identical(value, @default)
+}
+
+fn no_such_record() -> never { panic("the message has no record of this field's kind") }
+fn record_is_too_old() -> never { panic("the record is too old for this field") }
+
+spec fn Message.has_field<T: Value>(self, field: Field<T>) -> Bool {
+  @record_of(field.kind) is some(record) and record.layout.has_field(field)
+}
+
+spec fn Message.start_of<T: Value>(self, field: Field<T>) -> Int {
+  (@record_of(field.kind)?.at else 0) + field.offset
 }
 
 // The block to send.

@@ -120,7 +120,7 @@ pub type Block { schema: read Schema, bytes: [u8] }
   claim @schema.accepts(@bytes)
 
 pub fn Block.root(self) -> Record {
-  claim result.is_at(@bytes, 0)
+  claim result.is_at(@bytes, 0) and result.layout == @schema.root
   claim never panics
   claim never allocates
   claim terminates
@@ -135,6 +135,7 @@ pub fn Block.extension(self, layout: Layout) -> Record? {
   claim (result is not none) == has_kind(@bytes, layout.kind)
   claim if result is some(record) {
     record.kind == layout.kind
+      and @schema.layout_of(layout.kind) == record.layout
       and any at: Int { is_record(@bytes, at) and record.is_at(@bytes, at) }
   }
 
@@ -188,7 +189,13 @@ spec fn Record.is_at(self, block: [u8], at: Int) -> Bool {
 // Returns the field's value, or its default if the record is too short to hold all of it.
 pub fn Record.get<T: Value + Plain>(self, field: Field<T>) -> T {
   require field.kind == @kind
-  claim if field.offset + T.width > @bytes.size { identical(result, field.default) }
+  spec end = field.offset + T.width
+  claim if end <= @bytes.size {
+    identical(result, T.decode(@bytes[field.offset..end], field.default))
+  } else {
+    identical(result, field.default)
+  }
+
   claim never panics except [from_another_layout]
   claim if @layout.has_field(field) or @layout.is_too_old_for(field) {
     from_another_layout never called
@@ -205,6 +212,8 @@ pub fn Record.get<T: Value + Plain>(self, field: Field<T>) -> T {
 // is the default" from "there's no answer".
 pub fn Record.has<T: Value>(self, field: Field<T>) -> Bool {
   require field.kind == @kind
+  claim result == (field.offset + T.width <= @bytes.size)
+  claim @layout.has_field(field) or @layout.is_too_old_for(field)
 
   // Past the schema's own fields there are only zeros, so any handle reads its default there.
   if not (@layout.has_field(field) or @layout.is_too_old_for(field)) { from_another_layout() }

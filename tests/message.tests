@@ -104,3 +104,33 @@ test "a negative zero is a change, and a NaN is sent as the standard one" {
   message.set(layout.field<F64>("wide"), value)
   expect message.bytes() == raw(1, concat([narrow.le_bytes(), wide.le_bytes()]))
 }
+
+fn stored<T: Value>(default: T, value: T) -> List<u8> {
+  layout = Layout(1, "one", [field("it", default)])
+  var message = Message(layout)
+  message.set(layout.field<T>("it"), value)
+  copy message.bytes()[16..]
+}
+
+fn low_bytes(count: Size, word: u64) -> List<u8> {
+  List.filled_by(count, i => u8.wrap(word >> (8 * i)))
+}
+
+// A mistake that writing and reading shared would still read back, but not in another language.
+test "every type is stored little-endian, XOR its default" (
+  a: (u64, u64),
+  narrow: (F32, F32),
+  wide: (F64, F64),
+) {
+  (default, value) = each(a, (u64(0x0123_4567_89ab_cdef), u64(0xf0f1_f2f3_f4f5_f6f7)))
+  change = default ^ value
+  expect stored(u8.wrap(default), u8.wrap(value)) == low_bytes(1, change)
+  expect stored(u16.wrap(default), u16.wrap(value)) == low_bytes(2, change)
+  expect stored(u32.wrap(default), u32.wrap(value)) == low_bytes(4, change)
+  expect stored(i32.wrap(default), i32.wrap(value)) == low_bytes(4, change)
+  expect stored(default, value) == low_bytes(8, change)
+  expect stored(Int.wrap(default), Int.wrap(value)) == low_bytes(8, change)
+  expect stored(narrow.0, narrow.1) == low_bytes(4, narrow.0.bits() ^ narrow.1.bits())
+  expect stored(wide.0, wide.1) == low_bytes(8, wide.0.bits() ^ wide.1.bits())
+  expect stored([u16.wrap(default), 1], [u16.wrap(value), 0x0203]) == low_bytes(2, change) + [2, 2]
+}
