@@ -75,6 +75,20 @@ proof fn chains_join(block: [u8], start: Int, at: Int) {
   if start != at { chains_join(block, link_at(block, start), at) }
 }
 
+proof fn records_are_apart(block: [u8]) {
+  require every at: Int {
+    if is_record(block, at) { has_sound_header(block, at) }
+  }
+
+  claim every at: Int, later: Int {
+    if is_record(block, at) and is_record(block, later) and at < later {
+      at + size_at(block, at) <= later
+    }
+  } by {
+    if is_record(block, at) { follow_link(block, at) }
+  }
+}
+
 // Code that builds a chain knows where it put each record. If each of those links to the next, they
 // are the block's records, and there are no others.
 proof fn records_are(block: [u8], starts: [Int]) {

@@ -28,6 +28,18 @@ pub fn Message.reply_into(self, edit space: [u8]) -> Fit fails Refusal {
     }
   }
 
+  // The reply is a well-formed chain of just the records that were offered and answered.
+  claim if succeeds { is_well_formed(space) }
+  claim if succeeds {
+    every at: Int { is_record(space, at) == @answers(old space, at) }
+  }
+
+  claim if succeeds {
+    every at: Int {
+      if is_record(old space, at) { @leaves_header(old space, space, at) }
+    }
+  }
+
   claim never panics
   claim never allocates
   claim terminates
@@ -41,6 +53,7 @@ pub fn Message.reply_into(self, edit space: [u8]) -> Fit fails Refusal {
   }
 
   spec offer = space
+  proof records_are_apart(offer)
   var at = 0, last_answered = 0, whole_count = 0
   loop {
     invariant 0 <= whole_count <= at and is_record(offer, at) and is_record(offer, last_answered)
@@ -57,25 +70,34 @@ pub fn Message.reply_into(self, edit space: [u8]) -> Fit fails Refusal {
       }
     }
 
+    invariant at == 0 or @has_headers_before(offer, space, last_answered, at)
+    invariant at == 0 or link_at(space, last_answered) == at
     decreases space.size - at
 
     proof follow_link(offer, at)
 
+    spec before = space
+    prove has_sound_header(offer, at) and is_same_header(offer, space, at)
     room = Int(space.load_le32(at))
     next = space.load_le32(at + link_offset)
     if @record_of(space.load_le32(at + kind_offset)) is some(record) {
       fit = record.layout.fill(edit space[at..at + room], @bytes_of(record))
       if fit == :whole { whole_count += 1 }
+      prove size_at(space, at) == record.layout.whole_fields_within(size_at(offer, at))
+      proof answer_a_record(self, offer, before, space, last_answered, at)
       last_answered = at
     } else {
-      proof header_is_not_room(offer, last_answered)
       space.store_le32(last_answered + link_offset, next)
+      prove at > 0 and not @answers(offer, at)
+      prove link_at(space, last_answered) == link_at(offer, at)
+      proof unlink_a_record(self, offer, before, space, last_answered, at)
     }
 
     if next == 0 { break }
     at = next
   }
 
+  proof reply_is_a_chain(self, offer, space, last_answered)
   if whole_count == @records.size { :whole } else { :trimmed }
 }
 
@@ -84,19 +106,22 @@ spec fn is_room(offer: [u8], at: Int, i: Int) -> Bool {
   is_record(offer, at) and at + 16 <= i < at + size_at(offer, at)
 }
 
-proof fn header_is_not_room(offer: [u8], header: Int) {
-  require is_record(offer, header)
-  require every at: Int {
-    if is_record(offer, at) { has_sound_header(offer, at) }
-  }
+// Whether the offer has a record at `at` of a kind that this message has.
+spec fn Message.answers(self, offer: [u8], at: Int) -> Bool {
+  is_record(offer, at) and @record_of(u32(kind_at(offer, at))) is not none
+}
 
-  claim every at in 0..offer.size, i in header..header + 16 { not is_room(offer, at, i) }
-
-  prove every at in 0..header {
-    if is_record(offer, at) { at < link_at(offer, at) <= header }
-  } by {
-    if is_record(offer, at) { follow_link(offer, at) }
-  }
+// An offered header keeps its kind and its flags. If it's answered, its size shrinks to the end of
+// the last field that fits, and otherwise none of it changes.
+spec fn Message.leaves_header(self, offer: [u8], reply: [u8], at: Int) -> Bool {
+  room = size_at(offer, at)
+  kind_at(reply, at) == kind_at(offer, at)
+    and flags_at(reply, at) == flags_at(offer, at)
+    and if @record_of(u32(kind_at(offer, at))) is some(record) {
+      room >= 16 and size_at(reply, at) == record.layout.whole_fields_within(room)
+    } else {
+      size_at(reply, at) == room and link_at(reply, at) == link_at(offer, at)
+    }
 }
 
 // What such a byte holds after a reply: the answer's if it's in a field that wholly fits, and
@@ -167,6 +192,9 @@ fn Layout.fill(self, edit slot: [u8], answer: [u8]) -> Fit {
   claim every i in 16..slot.size {
     slot[i] == if i < @whole_fields_within(slot.size) { answer[i] } else { (old slot)[i] }
   }
+
+  claim size_at(slot, 0) == @whole_fields_within(slot.size)
+  claim every i in 4..16 { slot[i] == (old slot)[i] }
 
   end = @whole_fields_within(slot.size)
   slot.store_le32(0, u32(end))
