@@ -145,6 +145,16 @@ proof fn message_is_a_chain(message: Message) {
   records_are(message.block, message.records.map(record => record.at))
 }
 
+// Whether a field has anything but its default.
+spec fn Message.is_set(self, record: PlacedRecord, placed: PlacedField) -> Bool {
+  any i in record.at + placed.start..record.at + placed.end { @block.get(i) != 0 }
+}
+
+// Whether every field that's set lies wholly within the record's first `room` bytes.
+spec fn Message.fits(self, record: PlacedRecord, room: Int) -> Bool {
+  every placed in record.layout.fields { placed.end <= room or not @is_set(record, placed) }
+}
+
 fn Message.record_of(self, kind: u32) -> read PlacedRecord? {
   claim (result is not none) == @records.any(record => record.layout.kind == kind)
   claim if result is some(record) { record.layout.kind == kind and @records.has(record) }

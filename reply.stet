@@ -40,6 +40,11 @@ pub fn Message.reply_into(self, edit space: [u8]) -> Fit fails Refusal {
     }
   }
 
+  // It's whole just when every record was offered, with room for every field that's set.
+  claim if succeeds {
+    (result == :whole) == every record in @records { @has_room_for(record, old space, space.size) }
+  }
+
   claim never panics
   claim never allocates
   claim terminates
@@ -54,6 +59,7 @@ pub fn Message.reply_into(self, edit space: [u8]) -> Fit fails Refusal {
 
   spec offer = space
   proof records_are_apart(offer)
+  proof none_is_whole_yet(self, offer)
   var at = 0, last_answered = 0, whole_count = 0
   loop {
     invariant 0 <= whole_count <= at and is_record(offer, at) and is_record(offer, last_answered)
@@ -72,9 +78,11 @@ pub fn Message.reply_into(self, edit space: [u8]) -> Fit fails Refusal {
 
     invariant at == 0 or @has_headers_before(offer, space, last_answered, at)
     invariant at == 0 or link_at(space, last_answered) == at
+    invariant whole_count == @whole_count_before(offer, at)
     decreases space.size - at
 
     proof follow_link(offer, at)
+    proof count_a_record(self, offer, at)
 
     spec before = space
     prove has_sound_header(offer, at) and is_same_header(offer, space, at)
@@ -82,6 +90,7 @@ pub fn Message.reply_into(self, edit space: [u8]) -> Fit fails Refusal {
     next = space.load_le32(at + link_offset)
     if @record_of(space.load_le32(at + kind_offset)) is some(record) {
       fit = record.layout.fill(edit space[at..at + room], @bytes_of(record))
+      proof fits_if_rest_is_zeros(self, record, room)
       if fit == :whole { whole_count += 1 }
       prove size_at(space, at) == record.layout.whole_fields_within(size_at(offer, at))
       proof answer_a_record(self, offer, before, space, last_answered, at)
@@ -98,6 +107,7 @@ pub fn Message.reply_into(self, edit space: [u8]) -> Fit fails Refusal {
   }
 
   proof reply_is_a_chain(self, offer, space, last_answered)
+  proof all_are_whole(self, offer)
   if whole_count == @records.size { :whole } else { :trimmed }
 }
 
@@ -124,8 +134,18 @@ spec fn Message.leaves_header(self, offer: [u8], reply: [u8], at: Int) -> Bool {
     }
 }
 
-// What such a byte holds after a reply: the answer's if it's in a field that wholly fits, and
-// otherwise what it held before.
+// Whether a record before byte `done` of the offer has this one's kind, and room for what's set in
+// it.
+spec fn Message.has_room_for(self, record: PlacedRecord, offer: [u8], done: Int) -> Bool {
+  any at in 0..done {
+    is_record(offer, at)
+      and kind_at(offer, at) == record.layout.kind
+      and @fits(record, size_at(offer, at))
+  }
+}
+
+// What a byte of a record's room holds after a reply: the answer's if it's in a field that wholly
+// fits, and otherwise what it held before.
 spec fn Message.answered_byte(self, offer: [u8], at: Int, i: Int) -> u8? {
   room = size_at(offer, at)
   if @record_of(u32(kind_at(offer, at))) is some(record)
@@ -195,6 +215,7 @@ fn Layout.fill(self, edit slot: [u8], answer: [u8]) -> Fit {
 
   claim size_at(slot, 0) == @whole_fields_within(slot.size)
   claim every i in 4..16 { slot[i] == (old slot)[i] }
+  claim (result == :whole) == every i in @whole_fields_within(slot.size)..@size { answer[i] == 0 }
 
   end = @whole_fields_within(slot.size)
   slot.store_le32(0, u32(end))

@@ -117,3 +117,52 @@ proof fn links_reach_answers(message: Message, offer: [u8], reply: [u8], last: I
     links_reach_answers(message, offer, reply, last, link_at(reply, start))
   }
 }
+
+spec fn Message.whole_count_before(self, offer: [u8], done: Int) -> Int {
+  opaque
+  @records.count(record => @has_room_for(record, offer, done))
+}
+
+proof fn none_is_whole_yet(message: Message, offer: [u8]) {
+  claim message.whole_count_before(offer, 0) == 0
+}
+
+// Counting the offer's records counts the message's, since neither side has a known kind twice.
+proof fn count_a_record(message: Message, offer: [u8], at: Int) {
+  require message.accepts_offer(offer), is_record(offer, at)
+
+  spec done = next_or_end(offer, at)
+  spec is_whole = message.record_of(u32(kind_at(offer, at))) is some(record)
+    and message.fits(record, size_at(offer, at))
+  claim message.whole_count_before(offer, done)
+    == message.whole_count_before(offer, at) + Int(is_whole)
+
+  follow_link(offer, at)
+  prove every record in message.records {
+    message.has_room_for(record, offer, done)
+      == (message.has_room_for(record, offer, at)
+        or (record.layout.kind == kind_at(offer, at) and message.fits(record, size_at(offer, at))))
+  }
+
+  if message.records.find_where(record => record.layout.kind == kind_at(offer, at)) is some(index) {
+    prove not message.has_room_for(message.records[index], offer, at)
+    prove message.record_of(u32(kind_at(offer, at))) == message.records[index]
+    count_differs_at(
+      message.records,
+      index,
+      record => message.has_room_for(record, offer, done),
+      record => message.has_room_for(record, offer, at),
+    )
+  } else {
+    count_same(
+      message.records,
+      record => message.has_room_for(record, offer, done),
+      record => message.has_room_for(record, offer, at),
+    )
+  }
+}
+
+proof fn all_are_whole(message: Message, offer: [u8]) {
+  claim (message.whole_count_before(offer, offer.size) == message.records.size)
+    == every record in message.records { message.has_room_for(record, offer, offer.size) }
+}
