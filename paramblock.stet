@@ -3,4 +3,4 @@
 pub module
 
 part format, values, layout, chain, reading, message, reply, reduce
-part proofs/fields, proofs/replying
+part proofs/fields, proofs/replying, proofs/reducing

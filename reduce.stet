@@ -28,11 +28,19 @@ pub fn Message.reduce_for(self, description: [u8]) -> Reduction fails Refusal {
     (result is :impossible(_)) == any record in @records { record.is_refused_by(description) }
   }
 
+  // The losses are exactly what the receiver has no place for, and `complete` means there are none.
+  claim if succeeds {
+    result.losses() == @losses_before(description, @records.size)
+  }
+
+  claim if succeeds { (result is :complete(_)) == result.losses().is_empty() }
+
   @check_offer(description)
 
   var block = List<u8>(), last_at = 0, losses = List<Loss>(), is_possible = true
   for index, record in @records {
     invariant is_possible == every i in 0..index { not @records[i].is_refused_by(description) }
+    invariant losses == @losses_before(description, index)
 
     known_at = find_record(description, record.layout.kind) else {
       losses.push(record.loss(none))
@@ -42,7 +50,9 @@ pub fn Message.reduce_for(self, description: [u8]) -> Reduction fails Refusal {
 
     bytes = @bytes_of(record)
     end = record.layout.whole_fields_within(description.load_le32(known_at))
-    record.list_fields_lost(edit losses, bytes, end)
+    proof room_is_found(description, record.layout.kind, known_at)
+    @list_fields_lost(edit losses, record, end)
+    proof cutting_loses_the_same(self, record, room_for(description, record.layout.kind))
 
     at = block.size
     block.extend(bytes[..end])
@@ -60,11 +70,64 @@ spec fn PlacedRecord.is_refused_by(self, description: [u8]) -> Bool {
   @need == :required and not has_kind(description, @layout.kind)
 }
 
-// Adds a loss for each field that's set in `bytes`, and that a record cut at `end` leaves out.
-fn PlacedRecord.list_fields_lost(self, edit losses: List<Loss>, bytes: [u8], end: RecordSize) {
-  for placed in @layout.fields {
-    if placed.end > end and not is_zeros(bytes[placed.start..placed.end]) {
-      losses.push(@loss(placed.declared.name))
+spec fn Reduction.losses(self) -> [Loss] {
+  match self {
+    :complete(_) => []
+    :lossy(_, losses) | :impossible(losses) => losses
+  }
+}
+
+// The size that a description gives this kind of record, or 0 if it doesn't have the kind.
+spec fn room_for(description: [u8], kind: Int) -> Int {
+  opaque
+  found = range_list(0, description.size)
+    .first_where(at => is_record(description, at) and kind_at(description, at) == kind)
+  if found is some(at) { size_at(description, at) } else { 0 }
+}
+
+// What the receiver won't see of the message's first `count` records.
+spec fn Message.losses_before(self, description: [u8], count: Int) -> [Loss] {
+  if not (0 < count <= @records.size) { return [] }
+  record = @records[count - 1]
+  layout = record.layout
+  @losses_before(description, count - 1)
+    + if has_kind(description, layout.kind) {
+      @fields_lost(record, room_for(description, layout.kind), layout.fields.size)
+    } else {
+      [Loss { kind: layout.kind, record: layout.name, field: none, need: record.need }]
+    }
+}
+
+// Those of a record's first `count` fields that are set, and don't wholly fit in `room` bytes.
+spec fn Message.fields_lost(self, record: PlacedRecord, room: Int, count: Int) -> [Loss] {
+  layout = record.layout
+  if not (0 < count <= layout.fields.size) { return [] }
+  placed = layout.fields[count - 1]
+  @fields_lost(record, room, count - 1)
+    + if placed.end > room and @is_set(record, placed) {
+      [
+        Loss {
+          kind: layout.kind,
+          record: layout.name,
+          field: placed.declared.name,
+          need: record.need,
+        },
+      ]
+    } else {
+      []
+    }
+}
+
+// Adds a loss for each field that's set, and that a record cut at `end` leaves out.
+fn Message.list_fields_lost(self, edit losses: List<Loss>, record: PlacedRecord, end: RecordSize) {
+  proved require @records.has(record)
+  claim losses == old losses + @fields_lost(record, end, record.layout.fields.size)
+
+  for count, placed in record.layout.fields {
+    invariant losses == old losses + @fields_lost(record, end, count)
+
+    if placed.end > end and not is_zeros(@block[record.at + placed.start..record.at + placed.end]) {
+      losses.push(record.loss(placed.declared.name))
     }
   }
 }
