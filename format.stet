@@ -31,6 +31,13 @@ spec fn has_sound_header(block: [u8], at: Int) -> Bool {
     and (next == 0 or end <= next <= block.size - 16)
 }
 
+spec fn is_same_header(a: [u8], b: [u8], at: Int) -> Bool {
+  size_at(a, at) == size_at(b, at)
+    and kind_at(a, at) == kind_at(b, at)
+    and link_at(a, at) == link_at(b, at)
+    and flags_at(a, at) == flags_at(b, at)
+}
+
 spec fn is_first_of_its_kind(block: [u8], at: Int) -> Bool {
   every earlier in 0..at {
     if is_record(block, earlier) { kind_at(block, earlier) != kind_at(block, at) }

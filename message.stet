@@ -13,6 +13,7 @@ pub type Message { block: List<u8>, records: List<PlacedRecord> }
 
   // The records fill the block, in order, and each has its own kind.
   claim @records[@records.size - 1].end() == @block.size
+  claim every record in @records { record.at <= u32.max_value() }
   claim every i in 1..@records.size { @records[i - 1].end() == @records[i].at }
   claim every i, record in @records {
     every j in 0..i {

@@ -35,30 +35,43 @@ pub fn Message.reduce_for(self, description: [u8]) -> Reduction fails Refusal {
 
   claim if succeeds { (result is :complete(_)) == result.losses().is_empty() }
 
+  // What's sent is all the rest.
+  claim if succeeds and result.block() is some(sent) {
+    @is_reduced_to(sent, description, @records.size)
+  }
+
+  claim never panics
+  claim terminates
+
   @check_offer(description)
 
   var block = List<u8>(), last_at = 0, losses = List<Loss>(), is_possible = true
   for index, record in @records {
     invariant is_possible == every i in 0..index { not @records[i].is_refused_by(description) }
     invariant losses == @losses_before(description, index)
+    invariant index == @records.size or block.size <= @records[index].at
+    invariant if index == 0 {
+      block.is_empty() and last_at == 0
+    } else {
+      @is_reduced_to(block, description, index) and is_last_record(block, last_at)
+    }
 
     known_at = find_record(description, record.layout.kind) else {
       losses.push(record.loss(none))
       if record.need == :required { is_possible = false }
+      proof drop_a_record(self, description, block, index)
       continue
     }
 
-    bytes = @bytes_of(record)
     end = record.layout.whole_fields_within(description.load_le32(known_at))
     proof room_is_found(description, record.layout.kind, known_at)
     @list_fields_lost(edit losses, record, end)
     proof cutting_loses_the_same(self, record, room_for(description, record.layout.kind))
 
+    spec before = block
     at = block.size
-    block.extend(bytes[..end])
-    block.store_le32(at, u32(end))
-    block.store_le32(last_at + link_offset, u32(at))
-    block.store_le32(at + link_offset, 0)
+    append_record(edit block, last_at, @bytes_of(record)[..end])
+    proof keep_a_record(self, description, before, block, last_at, index)
     last_at = at
   }
 
@@ -66,8 +79,42 @@ pub fn Message.reduce_for(self, description: [u8]) -> Reduction fails Refusal {
   if losses.is_empty() { :complete(block) } else { :lossy(block, losses) }
 }
 
-spec fn PlacedRecord.is_refused_by(self, description: [u8]) -> Bool {
-  @need == :required and not has_kind(description, @layout.kind)
+// Puts a record at the end of a chain whose last record is at `last_at`, or begins a chain with it.
+fn append_record(edit block: List<u8>, last_at: Size, record: [u8]) {
+  require header_size <= record.size <= u32.max_value(), block.size <= u32.max_value()
+  require last_at + header_size <= block.size or (block.is_empty() and last_at == 0)
+  claim is_appended(old block, block, last_at, record)
+
+  at = block.size
+  block.extend(record)
+  block.store_le32(at, u32(record.size))
+  block.store_le32(last_at + link_offset, u32(at))
+  block.store_le32(at + link_offset, 0)
+}
+
+// Adds a loss for each field that's set, and that a record cut at `end` leaves out.
+fn Message.list_fields_lost(self, edit losses: List<Loss>, record: PlacedRecord, end: RecordSize) {
+  proved require @records.has(record)
+  claim losses == old losses + @fields_lost(record, end, record.layout.fields.size)
+
+  for count, placed in record.layout.fields {
+    invariant losses == old losses + @fields_lost(record, end, count)
+
+    if placed.end > end and not is_zeros(@block[record.at + placed.start..record.at + placed.end]) {
+      losses.push(record.loss(placed.declared.name))
+    }
+  }
+}
+
+fn PlacedRecord.loss(self, take field_name: Text?) -> Loss {
+  Loss { kind: @layout.kind, record: @layout.name, field: field_name, need: @need }
+}
+
+spec fn Reduction.block(self) -> [u8]? {
+  match self {
+    :complete(block) | :lossy(block, _) => block
+    :impossible(_) => none
+  }
 }
 
 spec fn Reduction.losses(self) -> [Loss] {
@@ -75,6 +122,10 @@ spec fn Reduction.losses(self) -> [Loss] {
     :complete(_) => []
     :lossy(_, losses) | :impossible(losses) => losses
   }
+}
+
+spec fn PlacedRecord.is_refused_by(self, description: [u8]) -> Bool {
+  @need == :required and not has_kind(description, @layout.kind)
 }
 
 // The size that a description gives this kind of record, or 0 if it doesn't have the kind.
@@ -118,20 +169,32 @@ spec fn Message.fields_lost(self, record: PlacedRecord, room: Int, count: Int) -
     }
 }
 
-// Adds a loss for each field that's set, and that a record cut at `end` leaves out.
-fn Message.list_fields_lost(self, edit losses: List<Loss>, record: PlacedRecord, end: RecordSize) {
-  proved require @records.has(record)
-  claim losses == old losses + @fields_lost(record, end, record.layout.fields.size)
-
-  for count, placed in record.layout.fields {
-    invariant losses == old losses + @fields_lost(record, end, count)
-
-    if placed.end > end and not is_zeros(@block[record.at + placed.start..record.at + placed.end]) {
-      losses.push(record.loss(placed.declared.name))
+// The block is a well-formed chain of those of the message's first `count` records that the
+// receiver knows, and of nothing else.
+spec fn Message.is_reduced_to(self, block: [u8], description: [u8], count: Int) -> Bool {
+  opaque
+  is_well_formed(block)
+    and kind_at(block, 0) == @records[0].layout.kind
+    and every i, record in @records {
+      has_kind(block, record.layout.kind)
+        == (i < count and has_kind(description, record.layout.kind))
     }
-  }
+    and every at: Int {
+      if is_record(block, at) {
+        any record in @records {
+          @is_cut_copy(record, room_for(description, record.layout.kind), block, at)
+        }
+      }
+    }
 }
 
-fn PlacedRecord.loss(self, take field_name: Text?) -> Loss {
-  Loss { kind: @layout.kind, record: @layout.name, field: field_name, need: @need }
+// The block has this record at `at`, with its flags and with just the fields that fit in `room`.
+spec fn Message.is_cut_copy(self, record: PlacedRecord, room: Int, block: [u8], at: Int) -> Bool {
+  16 <= room <= u32.max_value()
+    and size_at(block, at) == record.layout.whole_fields_within(room)
+    and kind_at(block, at) == record.layout.kind
+    and flags_at(block, at) == record.flags()
+    and every i in at + 16..at + size_at(block, at) {
+      block.get(i) == @block.get(record.at + i - at)
+    }
 }

@@ -15,3 +15,129 @@ proof fn cutting_loses_the_same(message: Message, record: PlacedRecord, room: In
       == message.fields_lost(record, room, count)
   }
 }
+
+spec fn is_last_record(block: [u8], at: Int) -> Bool {
+  0 <= at
+    and is_record(block, at)
+    and link_at(block, at) == 0
+    and at + size_at(block, at) == block.size
+}
+
+spec fn is_appended(before: [u8], after: [u8], last: Int, record: [u8]) -> Bool {
+  at = before.size
+  after.size == at + record.size
+    and link_at(after, last) == at
+    and every i in 0..at { after[i] == before[i] or last + 8 <= i < last + 12 }
+    and size_at(after, at) == record.size
+    and kind_at(after, at) == kind_at(record, 0)
+    and link_at(after, at) == 0
+    and flags_at(after, at) == flags_at(record, 0)
+    and every i in at + 16..after.size { after[i] == record[i - at] }
+}
+
+proof fn drop_a_record(message: Message, description: [u8], block: [u8], index: Int) {
+  require 0 <= index < message.records.size, message.is_reduced_to(block, description, index)
+  require not has_kind(description, message.records[index].layout.kind)
+  claim message.is_reduced_to(block, description, index + 1)
+}
+
+proof fn keep_a_record(
+  message: Message,
+  description: [u8],
+  before: [u8],
+  after: [u8],
+  last: Int,
+  index: Int,
+) {
+  require 0 <= index < message.records.size
+
+  spec record = message.records[index]
+  spec room = room_for(description, record.layout.kind)
+
+  require has_kind(description, record.layout.kind), 16 <= room <= u32.max_value()
+
+  spec copied = message.block[record.at..record.at + record.layout.whole_fields_within(room)]
+
+  require is_appended(before, after, last, copied), before.size <= u32.max_value()
+  require if index == 0 {
+    before.size == 0 and last == 0
+  } else {
+    message.is_reduced_to(before, description, index) and is_last_record(before, last)
+  }
+
+  claim message.is_reduced_to(after, description, index + 1) and is_last_record(after, before.size)
+
+  prove kind_at(copied, 0) == kind_at(message.block, record.at)
+  prove flags_at(copied, 0) == flags_at(message.block, record.at)
+  prove message.is_cut_copy(record, room, after, before.size)
+  prove has_sound_header(after, before.size)
+  if index == 0 {
+    prove every at: Int { is_record(after, at) == (at == 0) }
+    prove has_kind(after, record.layout.kind)
+  } else {
+    append_keeps_records(before, after, last, copied)
+    prove is_record(after, before.size) and has_kind(after, record.layout.kind)
+    prove not has_kind(before, record.layout.kind)
+    prove is_well_formed(after)
+    prove every other in message.records {
+      has_kind(after, other.layout.kind)
+        == (has_kind(before, other.layout.kind) or other.layout.kind == record.layout.kind)
+    }
+
+    prove every at: Int {
+      if is_record(before, at) {
+        every other in message.records {
+          if message.is_cut_copy(other, room_for(description, other.layout.kind), before, at) {
+            message.is_cut_copy(other, room_for(description, other.layout.kind), after, at)
+          }
+        }
+      }
+    }
+  }
+}
+
+// Appending adds one record to the chain, and changes nothing in the others but the last one's
+// link.
+proof fn append_keeps_records(before: [u8], after: [u8], last: Int, record: [u8]) {
+  require is_well_formed(before), is_last_record(before, last), record.size >= 16
+  require is_appended(before, after, last, record), before.size <= u32.max_value()
+  claim every at: Int {
+    is_record(after, at) == (is_record(before, at) or at == before.size)
+  }
+
+  claim every at: Int {
+    if is_record(before, at) {
+      has_sound_header(after, at)
+        and size_at(after, at) == size_at(before, at)
+        and kind_at(after, at) == kind_at(before, at)
+        and flags_at(after, at) == flags_at(before, at)
+        and every i in at + 16..at + size_at(before, at) { after.get(i) == before.get(i) }
+    }
+  }
+
+  follow_link(before, last)
+  records_are_apart(before)
+  prove every at: Int {
+    if is_record(before, at) and at != last { at < last and is_same_header(before, after, at) }
+  }
+
+  links_reach_appended(before, after, last, 0)
+}
+
+proof fn links_reach_appended(before: [u8], after: [u8], last: Int, start: Int) {
+  require leads_to(before, start, last), link_at(before, last) == 0, 0 <= start
+  require last < before.size < after.size, before.size <= u32.max_value()
+  require link_at(after, last) == before.size, link_at(after, before.size) == 0
+  require every at in start..last {
+    if leads_to(before, start, at) { link_at(after, at) == link_at(before, at) }
+  }
+
+  decreases last - start
+  claim every at: Int {
+    leads_to(after, start, at) == (leads_to(before, start, at) or at == before.size)
+  }
+
+  if start != last {
+    links_reach_appended(before, after, last, link_at(before, start))
+  }
+}

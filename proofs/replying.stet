@@ -26,13 +26,6 @@ spec fn next_or_end(offer: [u8], at: Int) -> Int {
   if link_at(offer, at) == 0 { offer.size } else { link_at(offer, at) }
 }
 
-spec fn is_same_header(a: [u8], b: [u8], at: Int) -> Bool {
-  size_at(a, at) == size_at(b, at)
-    and kind_at(a, at) == kind_at(b, at)
-    and link_at(a, at) == link_at(b, at)
-    and flags_at(a, at) == flags_at(b, at)
-}
-
 proof fn answer_a_record(
   message: Message,
   offer: [u8],
