@@ -1,7 +1,7 @@
 // Rules that compare several calls. Generic code is proved only for the types that it's used with,
 // so this file also uses it with every type of number, and with an array.
 
-import ./paramblock { Field, FieldSpec, Layout, Message, Record, Value }
+import ./paramblock { Field, FieldSpec, Layout, Message, Record, Schema, Value }
 
 // A value reads back as it was written, and its bytes are zeros just when it's the default. So a
 // change can't hide in a tail of zeros.
@@ -46,7 +46,13 @@ fn fits_later_versions<T: Value>(layout: Layout, name: Str, more: [FieldSpec]) -
 }
 
 // All that the rules above are about, apart from a field.
-pub data Call { message: Message, layout: Layout, name: Text, more: List<FieldSpec> }
+pub data Call {
+  message: Message,
+  schema: Schema,
+  layout: Layout,
+  name: Text,
+  more: List<FieldSpec>,
+}
 
 fn use_with<T: Value + Plain>(call: Call, record: Record, field: Field<T>) {
   value = record.get(field)
@@ -54,6 +60,7 @@ fn use_with<T: Value + Plain>(call: Call, record: Record, field: Field<T>) {
   message.set(field, value)
   _ = is_stored_faithfully(value, field.default, 0)
   _ = fits_later_versions<T>(call.layout, call.name, call.more)
+  _ = paramblock.is_read_as_set(edit message, call.schema, call.layout, field, value)
 }
 
 pub fn use_with_every_type(

@@ -1,0 +1,55 @@
+// What a sender and a receiver can rely on, from one end of a call to the other. Each of these
+// makes the real calls, and is here only to be proved. proved.stet uses the generic ones with each
+// type.
+
+part of paramblock
+
+// The two sides are in the same call, and where both have a kind, one has a later version of the
+// other's layout, or the same one.
+spec fn Schema.agrees_with(self, message: Message) -> Bool {
+  @root.kind == message.records[0].layout.kind and every record in message.records {
+    if @layout_of(record.layout.kind) is some(layout) {
+      layout.begins_with(record.layout) or record.layout.begins_with(layout)
+    }
+  }
+}
+
+// A request is accepted unless it sets a field or requires an extension that the receiver lacks.
+internal fn send(request: Message, receiver: Schema) fails Refusal {
+  claim if receiver.agrees_with(request) {
+    succeeds == every record in request.records { receiver.can_take(request, record) }
+  }
+
+  proof request_is_accepted(receiver, request)
+  _ = receiver.read(request.bytes())
+}
+
+spec fn Schema.can_take(self, request: Message, record: PlacedRecord) -> Bool {
+  layout = @layout_of(record.layout.kind) else return record.need == :optional
+  request.fits(record, layout.size)
+}
+
+// If a request is accepted, a field reads as it was set. So a receiver that's too old for the field
+// only accepts its default. `layout` is the receiver's way of asking for the record.
+internal fn is_read_as_set<T: Value + Plain>(
+  edit request: Message,
+  receiver: Schema,
+  layout: Layout,
+  field: Field<T>,
+  value: T,
+) -> ProofOnly<Bool> fails Refusal {
+  require layout.kind == field.kind
+  claim if succeeds { result }
+
+  request.set(field, value)
+  block = receiver.read(request.bytes())
+  record = block.extension(layout) else return proof_only(false)
+  seen = record.get(field)
+
+  proof view_of_request(request, receiver, record)
+  proof view_has_value(request, record, field, value)
+  proof_only(
+    identical(seen, value)
+      and if record.layout.is_too_old_for(field) { identical(value, field.default) }
+  )
+}
