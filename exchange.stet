@@ -53,3 +53,50 @@ internal fn is_read_as_set<T: Value + Plain>(
       and if record.layout.is_too_old_for(field) { identical(value, field.default) }
   )
 }
+
+// A receiver accepts a request that was reduced for its blank block.
+internal fn send_reduced(request: Message, receiver: Schema) fails Refusal {
+  claim if receiver.agrees_with(request) { succeeds }
+
+  description = receiver.blank()
+  match request.reduce_for(description) {
+    :complete(bytes) | :lossy(bytes, _) => {
+      proof reduced_is_accepted(receiver, request, description, bytes)
+      _ = receiver.read(bytes)
+    }
+    :impossible(_) => {}
+  }
+}
+
+// In a record that the receiver knows, a field either reads as it was set or is named in a loss.
+internal fn is_read_or_listed<T: Value + Plain>(
+  edit request: Message,
+  receiver: Schema,
+  layout: Layout,
+  field: Field<T>,
+  value: T,
+) -> ProofOnly<Bool> fails Refusal {
+  require layout.kind == field.kind
+  claim if succeeds { result }
+
+  request.set(field, value)
+  description = receiver.blank()
+  reduction = request.reduce_for(description)
+  (:complete(bytes) | :lossy(bytes, _)) = reduction else return proof_only(true)
+  block = receiver.read(bytes)
+  record = block.extension(layout) else return proof_only(false)
+  seen = record.get(field)
+
+  proof view_of_reduced(request, description, bytes, record)
+  proof view_has_value(request, record, field, value)
+  proof cut_field_is_listed(request, description, record, field, value)
+  proof_only(identical(seen, value) or request.is_named_in(reduction.losses(), field))
+}
+
+spec fn Message.is_named_in<T: Value>(self, losses: [Loss], field: Field<T>) -> Bool {
+  @record_of(field.kind) is some(record)
+    and record.layout.fields.get(field.index) is some(placed)
+    and any loss in losses {
+      loss.kind == field.kind and loss.field == placed.declared.name
+    }
+}

@@ -61,6 +61,7 @@ fn use_with<T: Value + Plain>(call: Call, record: Record, field: Field<T>) {
   _ = is_stored_faithfully(value, field.default, 0)
   _ = fits_later_versions<T>(call.layout, call.name, call.more)
   _ = paramblock.is_read_as_set(edit message, call.schema, call.layout, field, value)
+  _ = paramblock.is_read_or_listed(edit message, call.schema, call.layout, field, value)
 }
 
 pub fn use_with_every_type(

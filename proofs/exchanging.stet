@@ -79,3 +79,155 @@ proof fn view_has_value<T: Value + Plain>(
     view.bytes[field.offset..end] == message.block[start..start + T.width]
   }
 }
+
+proof fn room_is_layout_size(schema: Schema, description: [u8], kind: u32) {
+  require schema.is_described_by(description)
+  claim has_kind(description, kind) == (schema.layout_of(kind) is not none)
+  claim if schema.layout_of(kind) is some(layout) { room_for(description, kind) == layout.size }
+
+  prove every at: Int {
+    if is_record(description, at) and kind_at(description, at) == kind {
+      room_for(description, kind) == size_at(description, at)
+    }
+  } by {
+    if is_record(description, at) and kind_at(description, at) == kind {
+      room_is_found(description, kind, at)
+    }
+  }
+}
+
+// The record at `at` is one of the message's, cut to the size of the receiver's layout.
+spec fn Schema.has_cut_to_size(self, message: Message, block: [u8], at: Int) -> Bool {
+  any record in message.records {
+    kind_at(block, at) == record.layout.kind
+      and @layout_of(record.layout.kind) is some(layout)
+      and size_at(block, at) == record.layout.whole_fields_within(layout.size)
+  }
+}
+
+// Such a record ends where one of the receiver's fields does, so it has no tail.
+proof fn cut_records_are_accepted(receiver: Schema, message: Message, block: [u8]) {
+  require receiver.agrees_with(message),
+    is_well_formed(block),
+    kind_at(block, 0) == receiver.root.kind
+  require every at: Int {
+    if is_record(block, at) { receiver.has_cut_to_size(message, block, at) }
+  }
+
+  claim receiver.accepts(block)
+
+  prove every record in message.records {
+    if receiver.layout_of(record.layout.kind) is some(layout) {
+      size = record.layout.whole_fields_within(layout.size)
+      layout.whole_fields_within(size) == size
+    }
+  } by {
+    if receiver.layout_of(record.layout.kind) is some(layout) {
+      if layout.begins_with(record.layout) {
+        versions_share_ends(record.layout, layout)
+      } else {
+        versions_share_ends(layout, record.layout)
+      }
+    }
+  }
+}
+
+proof fn reduced_is_accepted(receiver: Schema, request: Message, description: [u8], block: [u8]) {
+  require receiver.is_described_by(description)
+  require request.is_reduced_to(block, description, request.records.size)
+  claim if receiver.agrees_with(request) { receiver.accepts(block) }
+
+  prove every record in request.records {
+    if has_kind(block, record.layout.kind) {
+      receiver.layout_of(record.layout.kind) is some(layout)
+        and room_for(description, record.layout.kind) == layout.size
+    }
+  } by {
+    room_is_layout_size(receiver, description, record.layout.kind)
+  }
+
+  if receiver.agrees_with(request) { cut_records_are_accepted(receiver, request, block) }
+}
+
+// The view has just those of the sender's fields that fit in `room`.
+spec fn Record.is_cut_to(self, message: Message, room: Int) -> Bool {
+  message.record_of(@kind) is some(sent)
+    and @is_cut_from(message, sent)
+    and 16 <= room <= u32.max_value()
+    and @bytes.size == sent.layout.whole_fields_within(room)
+}
+
+proof fn view_of_reduced(request: Message, description: [u8], block: [u8], view: Record) {
+  require request.is_reduced_to(block, description, request.records.size), view.is_in(block)
+  claim has_kind(description, view.kind)
+    and view.is_cut_to(request, room_for(description, view.kind))
+}
+
+proof fn cut_field_is_listed<T: Value + Plain>(
+  request: Message,
+  description: [u8],
+  view: Record,
+  field: Field<T>,
+  value: T,
+) {
+  spec start = request.start_of(field)
+  spec room = room_for(description, field.kind)
+
+  require request.has_field(field), field.holds(request.block[start..start + T.width], value)
+  require view.kind == field.kind, has_kind(description, field.kind), view.is_cut_to(request, room)
+
+  claim field.offset + T.width <= view.bytes.size
+    or identical(value, field.default)
+    or request.is_named_in(request.losses_before(description, request.records.size), field)
+
+  if request.records.find_where(record => record.layout.kind == field.kind) is some(index) {
+    record = request.records[index]
+    prove request.record_of(field.kind) == record
+    prove request.is_set(record, record.layout.fields[field.index])
+      or identical(value, field.default)
+    lost_field_is_listed(request, record, room, field.index, record.layout.fields.size)
+    lost_fields_are_listed(request, description, index, request.records.size)
+  }
+}
+
+proof fn lost_field_is_listed(
+  request: Message,
+  record: PlacedRecord,
+  room: Int,
+  index: Int,
+  count: Int,
+) {
+  require 0 <= index < count <= record.layout.fields.size
+
+  spec placed = record.layout.fields[index]
+
+  decreases count
+
+  claim if placed.end > room and request.is_set(record, placed) {
+    any loss in request.fields_lost(record, room, count) {
+      loss.kind == record.layout.kind and loss.field == placed.declared.name
+    }
+  }
+
+  if index < count - 1 {
+    lost_field_is_listed(request, record, room, index, count - 1)
+  }
+}
+
+proof fn lost_fields_are_listed(request: Message, description: [u8], index: Int, count: Int) {
+  require 0 <= index < count <= request.records.size
+
+  spec record = request.records[index]
+  spec room = room_for(description, record.layout.kind)
+
+  require has_kind(description, record.layout.kind)
+  decreases count
+
+  claim every loss in request.fields_lost(record, room, record.layout.fields.size) {
+    request.losses_before(description, count).has(loss)
+  }
+
+  if index < count - 1 {
+    lost_fields_are_listed(request, description, index, count - 1)
+  }
+}
