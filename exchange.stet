@@ -100,3 +100,47 @@ spec fn Message.is_named_in<T: Value>(self, losses: [Loss], field: Field<T>) -> 
       loss.kind == field.kind and loss.field == placed.declared.name
     }
 }
+
+// A caller that offers its blank block can read the reply, unless that requires an extension that
+// the caller lacks.
+internal fn ask(caller: Schema, answer: Message) fails Refusal {
+  claim if caller.agrees_with(answer) {
+    succeeds == every record in answer.records {
+      record.need == :optional or caller.layout_of(record.layout.kind) is not none
+    }
+  }
+
+  var space = caller.blank()
+  spec offer = space
+  proof blank_is_an_offer(caller, answer, offer)
+  _ = answer.reply_into(edit space)
+  proof reply_is_accepted(caller, answer, offer, space)
+  _ = caller.read(space)
+}
+
+// Whatever was offered, a field that the reply has reads as it was set. So does one that it lacks,
+// if the reply was called whole.
+internal fn is_answered_as_set<T: Value + Plain>(
+  edit answer: Message,
+  caller: Schema,
+  edit space: [u8],
+  layout: Layout,
+  field: Field<T>,
+  value: T,
+) -> ProofOnly<Bool> fails Refusal {
+  require layout.kind == field.kind
+  claim if succeeds { result }
+
+  answer.set(field, value)
+  spec offer = space
+  fit = answer.reply_into(edit space)
+  block = caller.read(space)
+  record = block.extension(layout) else return proof_only(fit == :trimmed)
+  seen = record.get(field)
+  is_answered = record.has(field)
+
+  proof view_of_reply(answer, offer, space, record)
+  proof view_has_value(answer, record, field, value)
+  proof field_that_fits_is_kept(answer, record, room_for(offer, field.kind), field, value)
+  proof_only(if is_answered or fit == :whole { identical(seen, value) })
+}

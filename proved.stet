@@ -49,6 +49,7 @@ fn fits_later_versions<T: Value>(layout: Layout, name: Str, more: [FieldSpec]) -
 pub data Call {
   message: Message,
   schema: Schema,
+  offer: List<u8>,
   layout: Layout,
   name: Text,
   more: List<FieldSpec>,
@@ -62,6 +63,16 @@ fn use_with<T: Value + Plain>(call: Call, record: Record, field: Field<T>) {
   _ = fits_later_versions<T>(call.layout, call.name, call.more)
   _ = paramblock.is_read_as_set(edit message, call.schema, call.layout, field, value)
   _ = paramblock.is_read_or_listed(edit message, call.schema, call.layout, field, value)
+
+  var space = copy call.offer
+  _ = paramblock.is_answered_as_set(
+    edit message,
+    call.schema,
+    edit space,
+    call.layout,
+    field,
+    value,
+  )
 }
 
 pub fn use_with_every_type(

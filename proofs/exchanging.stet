@@ -231,3 +231,80 @@ proof fn lost_fields_are_listed(request: Message, description: [u8], index: Int,
     lost_fields_are_listed(request, description, index, count - 1)
   }
 }
+
+proof fn blank_is_an_offer(caller: Schema, answer: Message, offer: [u8]) {
+  require caller.is_described_by(offer)
+  claim if caller.agrees_with(answer) { answer.accepts_offer(offer) }
+  claim every record in answer.records {
+    has_kind(offer, record.layout.kind) == (caller.layout_of(record.layout.kind) is not none)
+  } by {
+    room_is_layout_size(caller, offer, record.layout.kind)
+  }
+}
+
+spec fn Message.has_reply_headers(self, offer: [u8], reply: [u8]) -> Bool {
+  is_well_formed(reply) and every at: Int {
+    is_record(reply, at) == @answers(offer, at)
+      and if is_record(offer, at) { @leaves_header(offer, reply, at) }
+  }
+}
+
+proof fn reply_is_accepted(caller: Schema, answer: Message, offer: [u8], reply: [u8]) {
+  require caller.is_described_by(offer), answer.has_reply_headers(offer, reply)
+  claim if caller.agrees_with(answer) { caller.accepts(reply) }
+
+  if caller.agrees_with(answer) { cut_records_are_accepted(caller, answer, reply) }
+}
+
+proof fn view_of_reply(answer: Message, offer: [u8], reply: [u8], view: Record) {
+  require answer.accepts_offer(offer), answer.has_reply_headers(offer, reply), view.is_in(reply)
+  require reply.size == offer.size
+  require every at in 0..reply.size, i in 0..reply.size {
+    if is_room(offer, at, i) { reply[i] == answer.answered_byte(offer, at, i) }
+  }
+
+  spec room = room_for(offer, view.kind)
+  claim view.is_cut_to(answer, room)
+  claim answer.record_of(view.kind) is some(sent)
+    and if answer.has_room_for(sent, offer, offer.size) { answer.fits(sent, room) }
+
+  prove every at: Int {
+    if answer.answers(offer, at) and kind_at(offer, at) == view.kind { room == size_at(offer, at) }
+  } by {
+    if answer.answers(offer, at) and kind_at(offer, at) == view.kind {
+      room_is_found(offer, view.kind, at)
+    }
+  }
+
+  prove every at: Int {
+    if is_record(reply, at) and view.is_at(reply, at) { view.is_cut_to(answer, room) }
+  } by {
+    if is_record(reply, at) and view.is_at(reply, at) {
+      prove answer.answers(offer, at) and answer.leaves_header(offer, reply, at)
+      prove every i in 16..view.bytes.size {
+        is_room(offer, at, at + i) and view.bytes[i] == answer.answered_byte(offer, at, at + i)
+      }
+    }
+  }
+}
+
+proof fn field_that_fits_is_kept<T: Value + Plain>(
+  message: Message,
+  view: Record,
+  room: Int,
+  field: Field<T>,
+  value: T,
+) {
+  spec start = message.start_of(field)
+
+  require message.has_field(field), field.holds(message.block[start..start + T.width], value)
+  require view.kind == field.kind, view.is_cut_to(message, room)
+
+  claim if message.record_of(field.kind) is some(sent) and message.fits(sent, room) {
+    field.offset + T.width <= view.bytes.size or identical(value, field.default)
+  }
+
+  if message.record_of(field.kind) is some(sent) {
+    prove message.is_set(sent, sent.layout.fields[field.index]) or identical(value, field.default)
+  }
+}
