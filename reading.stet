@@ -156,12 +156,25 @@ fn not_in_schema() -> never { panic("the schema has no version of this layout") 
 
 // The kinds of the optional extensions that the schema doesn't know, in the order that they came.
 pub fn Block.skipped(self) -> List<u32> {
+  claim every kind: u32 {
+    result.has(kind) == (has_kind(@bytes, kind) and @schema.layout_of(kind) is none)
+  }
+
   claim never panics
   claim terminates
 
+  proof follow_link(@bytes, 0)
   var kinds = List<u32>(), at = Int(@bytes.load_le32(link_offset))
   while at != 0 {
     invariant at == 0 or is_record(@bytes, at)
+    invariant every kind in kinds { has_kind(@bytes, kind) and @schema.layout_of(kind) is none }
+    invariant every earlier: Int {
+      if is_record(@bytes, earlier) and (at == 0 or earlier < at) {
+        kind = u32(kind_at(@bytes, earlier))
+        kinds.has(kind) or @schema.layout_of(kind) is not none
+      }
+    }
+
     decreases if at == 0 { 0 } else { @bytes.size - at }
 
     proof follow_link(@bytes, at)
