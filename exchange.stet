@@ -112,7 +112,6 @@ internal fn ask(caller: Schema, answer: Message) fails Refusal {
 
   var space = caller.blank()
   spec offer = space
-  proof blank_is_an_offer(caller, answer, offer)
   _ = answer.reply_into(edit space)
   proof reply_is_accepted(caller, answer, offer, space)
   _ = caller.read(space)

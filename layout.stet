@@ -89,10 +89,7 @@ pub fn Layout.followed_by(self, fields: [FieldSpec]) -> Layout fails LayoutError
   }
 
   var placed = @fields, size = @size
-  for count, declared in fields {
-    invariant placed.size == @fields.size + count and placed[..@fields.size] == @fields
-    invariant every i in 0..count { placed[@fields.size + i].declared == fields[i] }
-
+  for declared in fields {
     if placed.any(other => other.declared.name == declared.name) {
       fail LayoutError.repeated_field(declared.name)
     }

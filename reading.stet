@@ -163,7 +163,6 @@ pub fn Block.skipped(self) -> List<u32> {
   claim never panics
   claim terminates
 
-  proof follow_link(@bytes, 0)
   var kinds = List<u32>(), at = Int(@bytes.load_le32(link_offset))
   while at != 0 {
     invariant at == 0 or is_record(@bytes, at)

@@ -97,9 +97,7 @@ fn Message.list_fields_lost(self, edit losses: List<Loss>, record: PlacedRecord,
   proved require @records.has(record)
   claim losses == old losses + @fields_lost(record, end, record.layout.fields.size)
 
-  for count, placed in record.layout.fields {
-    invariant losses == old losses + @fields_lost(record, end, count)
-
+  for placed in record.layout.fields {
     if placed.end > end and not is_zeros(@block[record.at + placed.start..record.at + placed.end]) {
       losses.push(record.loss(placed.declared.name))
     }

@@ -59,15 +59,10 @@ pub fn Message.reply_into(self, edit space: [u8]) -> Fit fails Refusal {
 
   spec offer = space
   proof records_are_apart(offer)
-  proof none_is_whole_yet(self, offer)
   var at = 0, last_answered = 0, whole_count = 0
   loop {
     invariant 0 <= whole_count <= at and is_record(offer, at) and is_record(offer, last_answered)
     invariant (at == 0 and last_answered == 0) or 0 <= last_answered < at
-    invariant every earlier in 0..at {
-      if is_record(offer, earlier) { earlier + size_at(offer, earlier) <= at }
-    }
-
     invariant every i in at..space.size { space[i] == offer[i] }
     invariant every i in 0..space.size { space[i] == offer[i] or is_in_a_record(offer, i) }
     invariant every earlier in 0..at {

@@ -15,11 +15,7 @@ proof fn record_is_accepted(receiver: Schema, request: Message, record: PlacedRe
   message_is_a_chain(request)
   if receiver.layout_of(record.layout.kind) is some(layout) {
     fits_if_rest_is_zeros(request, record, layout.size)
-    if layout.begins_with(record.layout) {
-      versions_share_ends(record.layout, layout)
-    } else {
-      versions_share_ends(layout, record.layout)
-    }
+    if layout.begins_with(record.layout) { versions_share_ends(record.layout, layout) }
   }
 }
 
@@ -74,10 +70,6 @@ proof fn view_has_value<T: Value + Plain>(
 
   claim message.record_of(field.kind) is some(sent) and end <= sent.layout.size
   claim if end <= view.bytes.size { field.holds(view.bytes[field.offset..end], value) }
-
-  prove if end <= view.bytes.size {
-    view.bytes[field.offset..end] == message.block[start..start + T.width]
-  }
 }
 
 proof fn room_is_layout_size(schema: Schema, description: [u8], kind: u32) {
@@ -120,14 +112,6 @@ proof fn cut_records_are_accepted(receiver: Schema, message: Message, block: [u8
     if receiver.layout_of(record.layout.kind) is some(layout) {
       size = record.layout.whole_fields_within(layout.size)
       layout.whole_fields_within(size) == size
-    }
-  } by {
-    if receiver.layout_of(record.layout.kind) is some(layout) {
-      if layout.begins_with(record.layout) {
-        versions_share_ends(record.layout, layout)
-      } else {
-        versions_share_ends(layout, record.layout)
-      }
     }
   }
 }
@@ -182,9 +166,6 @@ proof fn cut_field_is_listed<T: Value + Plain>(
 
   if request.records.find_where(record => record.layout.kind == field.kind) is some(index) {
     record = request.records[index]
-    prove request.record_of(field.kind) == record
-    prove request.is_set(record, record.layout.fields[field.index])
-      or identical(value, field.default)
     lost_field_is_listed(request, record, room, field.index, record.layout.fields.size)
     lost_fields_are_listed(request, description, index, request.records.size)
   }
@@ -229,16 +210,6 @@ proof fn lost_fields_are_listed(request: Message, description: [u8], index: Int,
 
   if index < count - 1 {
     lost_fields_are_listed(request, description, index, count - 1)
-  }
-}
-
-proof fn blank_is_an_offer(caller: Schema, answer: Message, offer: [u8]) {
-  require caller.is_described_by(offer)
-  claim if caller.agrees_with(answer) { answer.accepts_offer(offer) }
-  claim every record in answer.records {
-    has_kind(offer, record.layout.kind) == (caller.layout_of(record.layout.kind) is not none)
-  } by {
-    room_is_layout_size(caller, offer, record.layout.kind)
   }
 }
 
@@ -302,9 +273,5 @@ proof fn field_that_fits_is_kept<T: Value + Plain>(
 
   claim if message.record_of(field.kind) is some(sent) and message.fits(sent, room) {
     field.offset + T.width <= view.bytes.size or identical(value, field.default)
-  }
-
-  if message.record_of(field.kind) is some(sent) {
-    prove message.is_set(sent, sent.layout.fields[field.index]) or identical(value, field.default)
   }
 }

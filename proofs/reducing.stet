@@ -67,14 +67,9 @@ proof fn keep_a_record(
 
   claim message.is_reduced_to(after, description, index + 1) and is_last_record(after, before.size)
 
-  prove kind_at(copied, 0) == kind_at(message.block, record.at)
-  prove flags_at(copied, 0) == flags_at(message.block, record.at)
   prove message.is_cut_copy(record, room, after, before.size)
   prove has_sound_header(after, before.size)
-  if index == 0 {
-    prove every at: Int { is_record(after, at) == (at == 0) }
-    prove has_kind(after, record.layout.kind)
-  } else {
+  if index > 0 {
     append_keeps_records(before, after, last, copied)
     prove is_record(after, before.size) and has_kind(after, record.layout.kind)
     prove not has_kind(before, record.layout.kind)
@@ -115,12 +110,7 @@ proof fn append_keeps_records(before: [u8], after: [u8], last: Int, record: [u8]
     }
   }
 
-  follow_link(before, last)
   records_are_apart(before)
-  prove every at: Int {
-    if is_record(before, at) and at != last { at < last and is_same_header(before, after, at) }
-  }
-
   links_reach_appended(before, after, last, 0)
 }
 

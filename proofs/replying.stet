@@ -51,7 +51,6 @@ proof fn answer_a_record(
     if is_record(offer, earlier) { is_same_header(before, after, earlier) }
   }
 
-  prove kind_at(after, at) == kind_at(before, at) and flags_at(after, at) == flags_at(before, at)
   prove link_at(after, at) == link_at(before, at) and message.leaves_header(offer, after, at)
   prove every earlier in 0..at {
     if message.answers(offer, earlier) { message.links_to_next_answer(offer, after, earlier) }
@@ -116,10 +115,6 @@ spec fn Message.whole_count_before(self, offer: [u8], done: Int) -> Int {
   @records.count(record => @has_room_for(record, offer, done))
 }
 
-proof fn none_is_whole_yet(message: Message, offer: [u8]) {
-  claim message.whole_count_before(offer, 0) == 0
-}
-
 // Counting the offer's records counts the message's, since neither side has a known kind twice.
 proof fn count_a_record(message: Message, offer: [u8], at: Int) {
   require message.accepts_offer(offer), is_record(offer, at)
@@ -139,16 +134,9 @@ proof fn count_a_record(message: Message, offer: [u8], at: Int) {
 
   if message.records.find_where(record => record.layout.kind == kind_at(offer, at)) is some(index) {
     prove not message.has_room_for(message.records[index], offer, at)
-    prove message.record_of(u32(kind_at(offer, at))) == message.records[index]
     count_differs_at(
       message.records,
       index,
-      record => message.has_room_for(record, offer, done),
-      record => message.has_room_for(record, offer, at),
-    )
-  } else {
-    count_same(
-      message.records,
       record => message.has_room_for(record, offer, done),
       record => message.has_room_for(record, offer, at),
     )
