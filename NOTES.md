@@ -9,10 +9,10 @@
 ## Rules that must always hold
 1. A setting that I changed is never silently ignored. If a record that the receiver knows has anything but zeros past the fields that it knows, the call is refused.
 2. An extension that the receiver doesn't know is refused if I marked it required, and otherwise skipped.
-3. A field that the sender was too old to send reads as its default, and every other field reads as it was set.
+3. A field that the sender was too old to send reads as its default, and every other field reads as it was set. Setting one field never changes another.
 4. A reply changes nothing outside the records that I offered, and never writes part of a field. A refused reply changes nothing at all.
 5. The older receiver accepts a request that was reduced for it, and everything that it won't see is in the list of losses.
-6. No bytes from the other side can make reading or replying crash, hang or allocate.
+6. No bytes from the other side can make reading or replying crash, hang or allocate, or make reducing crash or hang.
 
 ## Other rules
 - A size that ends inside a known field is accepted only if the field's bytes up to there are zeros. The field then counts as not sent.

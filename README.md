@@ -67,24 +67,40 @@ A block is one buffer, whose first record is at offset 0. Numbers are little-end
 
 ## What's proved
 
-- `read` accepts a block exactly when its chain is well formed and begins with the right kind, every unknown extension is optional, and every known record comes once and has only zeros past its last whole, known field.
-- `root` and `extension` return that record's own bytes, and `extension` returns none only if the chain has no such kind.
-- A field that a record is too short to hold reads as its default. A value's encoding decodes to the same value, and is all zeros only if it's the default.
-- A reply changes no byte outside the offered records. Each of the answer's fields that wholly fits is copied, and the rest of the room is left as it was. A refused reply changes nothing, and it's refused only if the offer is malformed, repeats a record or is for another call, or if one side lacks a record that the other requires.
-- Whatever the other side sends, `read` and `reply_into` finish without panicking or allocating, and so do `root`, `extension` and `get` when they're asked about the right kinds. `skipped` finishes without panicking, and `set` doesn't allocate.
-- `reduce_for` answers `impossible` exactly when the receiver lacks a required extension.
+**From one end of a call to the other** (exchange.stet). Two sides *agree* if their first records are of one kind, and wherever both have a kind, one's layout begins with all of the other's fields.
 
-What's said of fields and values is proved for every type of number, and for an array of four bytes.
+- If a request is accepted, a field that was set in a record that the receiver knows reads as that value. A receiver that's too old for the field accepts only its default.
+- Between sides that agree, a request is refused exactly when it requires an extension that the receiver lacks, or changes a field that the receiver lacks in a record that it knows.
+- Between sides that agree, the receiver accepts a request that was reduced for its `blank()`. In a record that it knows, a field then either reads as it was set or is named in a loss.
+- Between sides that agree, a caller that offers its `blank()` gets a reply that it can read, unless the answer requires an extension that the caller lacks. Whatever was offered, a field that the reply has reads as it was set, and if the reply is `whole`, so does one that was left out.
+
+**Of each call.**
+
+- `followed_by` keeps the earlier fields as they were, so a handle fits every later version. `layout.field` succeeds exactly when there's a field of that name and type, and returns that field's handle.
+- A message's bytes are always a well-formed chain of just its records, with their sizes, kinds and flags. A new record has every default, and `add` changes no other record's fields. `blank` has each of the schema's records at its full size, with nothing set.
+- `set` stores its value in one of the record's own fields, and changes no other byte. A value's bytes decode to the same value, and are all zeros only if it's the default. A float that isn't a NaN is read with the exact bits that were sent, and a NaN as a NaN.
+- `read` accepts a block exactly when its chain is well formed and begins with the right kind, every unknown extension is optional, and every known record comes once and has only zeros past its last whole, known field.
+- `root` and `extension` return that record's own bytes, and `extension` returns none only if the chain has no such kind. `has` says whether the record holds all of a field. If so, `get` decodes those bytes, and otherwise it returns the default. `skipped` has just the chain's kinds that the schema lacks.
+- A reply changes no byte outside the offered records. Each of the answer's fields that wholly fits is copied, and the rest of the room is left as it was. The reply is a well-formed chain of just the records that were offered and answered. Each keeps its kind and flags, and its size is the end of the last field that fits. It's `whole` exactly when every record was offered, with room for every field that's set.
+- A refused reply changes nothing, and it's refused only if the offer is malformed, repeats a record or is for another call, or if one side lacks a record that the other requires.
+- `reduce_for` answers `impossible` exactly when the receiver lacks a required extension, and `complete` exactly when there are no losses. The losses are, in order, each extension that the description lacks and each changed field that doesn't fit. The block is a well-formed chain of all the other records, each with its flags and the fields that fit.
+- Whatever the other side sends, `read`, `reply_into` and `root` finish without panicking or allocating, and so do `extension` and `get` when they're given a layout or a handle that fits. `skipped` and `reduce_for` finish without panicking. `set` doesn't allocate, and doesn't panic for a handle that fits.
+
+**Where the proofs stop.** What's said of fields and values is proved for every type of number, and for an array of four bytes, but not for other arrays or for a `Value` of your own. Nothing is proved about running out of memory, or about a call that panics for a mistake of yours.
+
+## What's checked at run time
+
+`set`, `get`, `has` and `extension` check on every call that the handle or the layout fits, and panic if it doesn't. They compare 64-bit hashes of the declarations, so it's only tested that a fork is told from a version. It's proved that `set` never writes anywhere but exactly one of the record's fields. A handle whose field comes after all that a schema knows can't be checked, and `get` returns its default.
 
 ## What's only tested
 
-The rest is tested, by examples and against plain models on generated versions and damaged blocks:
+These are tested by examples, or against plain models on generated versions and damaged blocks:
 
-- that a message's bytes are well formed, and that `set` and `get` use the same place
-- the sizes and links that a reply leaves, and whether it's `whole` or `trimmed`
-- that the older receiver accepts a reduced request, and that the losses are just what it won't see
-- which kinds `skipped` lists, and looking up a field by its name
+- that each type's bytes are little-endian and XOR the default, as a peer in another language expects
+- that a handle has the default that was declared, and when a layout's declaration is refused
+- which `Refusal` a bad block gets, and the wording of refusals and losses
+- the order of `skipped`, and that it repeats a kind that came twice
 
 ## Speed
 
-For a block of four records, bench/main.stet measured 30 to 40 ns to read it and get three fields, 60 to 80 ns to reply, under 200 ns to reduce it and under 1 µs to build it. Reading or replying to the largest block, 4 GiB of empty extensions, takes under 3 s. A kind is found by a linear search, which suits schemas of dozens of extensions and not many thousands. Build the benchmark with `stet build bench/main.stet`, and the demo likewise.
+For a block of four records, bench/main.stet measured 17 to 40 ns to read it and get three fields, 35 to 80 ns to reply, under 200 ns to reduce it and under 1 µs to build it. Reading or replying to the largest block, 4 GiB of empty extensions, takes 2 to 6 s, depending on the machine's load. A kind is found by a linear search, which suits schemas of dozens of extensions and not many thousands. Build the benchmark with `stet build bench/main.stet`, and the demo likewise.
