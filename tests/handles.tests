@@ -66,6 +66,18 @@ test "a handle is refused if the fields before it differ" {
   expect_refused_by_v2<u32>([rate, field("a", u8(0)), field("b", u32(0))], "b")
 }
 
+test "a handle that an inserted field moved past the schema's end is refused" {
+  sim.allow_panics(1)
+  var request = Message(v2)
+  request.set(v2.field<F32>("gain"), 0.0)
+
+  schema = Schema(v2)
+  moved = v1.followed_by([field("channels", u32(2)), gain]).field<F32>("gain")
+  expect tasks.isolated(
+    () => schema.read(request.bytes()).root().get(moved)
+  ) fails tasks.StopReport { .. }
+}
+
 test "a handle for a field that two layouts share works with both" {
   var message = Message(v2)
   message.set(each(v1, v3, fork).field<u32>("rate"), 96_000)
