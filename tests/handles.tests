@@ -104,3 +104,55 @@ test "a handle of another kind is refused" {
   expect tasks.isolated(() => get_from(v1, handle)) fails tasks.StopReport { .. }
   expect tasks.isolated(() => is_in(v1, handle)) fails tasks.StopReport { .. }
 }
+
+// There are few names, so that two layouts often have one in different places.
+type Name = a | b | c | d
+data Declared { name: Name, default: u8, value: u8 }
+type Few = List<Declared> where it.size <= 3
+
+fn without_repeats(fields: [Declared]) -> List<Declared> {
+  var kept = List<Declared>()
+  for declared in fields {
+    if not kept.any(earlier => earlier.name == declared.name) { kept.push(declared) }
+  }
+
+  kept
+}
+
+fn declarations(fields: [Declared]) -> List<(Name, u8)> {
+  fields.map(declared => (declared.name, declared.default))
+}
+
+fn layout_of(fields: [Declared]) -> Layout {
+  Layout(1, "setup", fields.map(declared => field("{declared.name}", declared.default)))
+}
+
+test "a handle reads what was set under its name, unless it's from a fork and panics" (
+  shared: Few,
+  our_rest: Few,
+  their_rest: Few,
+) {
+  sim.allow_panics(4)
+  ours = without_repeats(shared + our_rest)
+  theirs = without_repeats(shared + their_rest)
+  layout = layout_of(ours)
+  schema = Schema(layout)
+  var request = Message(layout)
+  for declared in ours {
+    request.set(layout.field<u8>("{declared.name}"), declared.value)
+  }
+
+  for index, declared in theirs {
+    handle = layout_of(theirs).field<u8>("{declared.name}")
+    seen = tasks.isolated(
+      () => schema.read(request.bytes()).root().get(handle)
+    ) catch tasks.StopReport(_) {
+      count = min(ours.size, index + 1)
+      expect declarations(ours[..count]) != declarations(theirs[..count])
+      continue
+    }
+
+    sent = ours.first_where(each => each.name == declared.name)
+    expect seen == (sent?.value else declared.default)
+  }
+}
