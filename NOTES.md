@@ -21,7 +21,7 @@
 - A flag bit other than "required" is refused on any record, since it may ask for something. The required bit means nothing on the first record.
 - Bytes between records and after the last one are never read or written.
 - A float that isn't a NaN keeps its exact bits, so -0.0 is a change from a default of 0.0. Every NaN reads as a NaN, and is sent as 0x7fc00000, or 0x7ff8000000000000 in an F64.
-- A handle fits a layout if the two agree on the name, type and default of its field and of every field before it. Any other handle panics, except that `get` and `has` take one whose field comes after all that the schema knows, and `get` returns its default. `extension` panics unless the schema has an earlier, the same or a later version of the layout.
+- A handle fits a layout if the two agree on the name, type and default of its field and of every field before it. Any other handle panics, except that `get` and `has` take one whose field comes after all of the layout's and has a name that the layout lacks, and `get` returns its default. `extension` panics unless the schema has an earlier, the same or a later version of the layout.
 - A reply is refused if the caller marked a record required and the answer lacks it, or the answer marks one required and the caller didn't offer it. A record that's offered but too short gives a trimmed reply, even if it's required.
 - A reply keeps the caller's flags, and leaves the bytes past its last whole field as they were.
 - Dropping a field that has its default isn't a loss. Dropping an extension always is, since its presence may be the request.

@@ -49,7 +49,7 @@ demo/main.stet goes on to extensions, refusals and replies in both directions.
 | Reply | `message.reply_into(edit space)` |
 | Reduce a request | `message.reduce_for(description)` |
 
-A field is a u8, u16, u32, u64, i32, Int, F32 or F64, or an array of those. Bad bytes from the other side fail with a `Refusal`. A mistake of your own panics, such as setting a field whose record isn't in the message, or using a handle from another layout of the same kind where this one has a different field.
+A field is a u8, u16, u32, u64, i32, Int, F32 or F64, or an array of those. Bad bytes from the other side fail with a `Refusal`. A mistake of your own panics, such as setting a field whose record isn't in the message, or using a handle from another layout of the same kind where this one has a different field, or has that name elsewhere.
 
 ## The format
 
@@ -90,7 +90,7 @@ A block is one buffer, whose first record is at offset 0. Numbers are little-end
 
 ## What's checked at run time
 
-`set`, `get`, `has` and `extension` check on every call that the handle or the layout fits, and panic if it doesn't. They compare 64-bit hashes of the declarations, so it's only tested that a fork is told from a version. It's proved that `set` never writes anywhere but exactly one of the record's fields. A handle whose field comes after all that a schema knows can't be checked, and `get` returns its default.
+`set`, `get`, `has` and `extension` check on every call that the handle or the layout fits, and panic if it doesn't. They compare 64-bit hashes of the declarations, so it's only tested that a fork is told from a version. It's proved that `set` never writes anywhere but exactly one of the record's fields. If a handle's field comes after all that a schema knows, only its name is checked: `get` panics if the schema's layout has that name, and otherwise returns the default.
 
 ## What's only tested
 

@@ -50,7 +50,13 @@ spec fn start_after(fields: [PlacedField], count: Int) -> Int {
 // A field that takes up the bytes `start..end` of its record. Its fingerprint is a hash of its own
 // declaration and of all those before it, so that one comparison tells a version of the same record
 // from a fork. That's only to catch a programmer's mistakes, so the hash needn't be a secure one.
-type PlacedField { declared: FieldSpec, start: RecordSize, end: RecordSize, fingerprint: u64 }
+type PlacedField {
+  declared: FieldSpec,
+  start: RecordSize,
+  end: RecordSize,
+  fingerprint: u64,
+  name_hash: u64,
+}
 
 fn FieldSpec.fingerprint_after(self, earlier: u64) -> u64 {
   fnv.hash_64(@default, fnv.hash_64("{earlier} {@name.size} {@name} {@type_name} "))
@@ -96,7 +102,8 @@ pub fn Layout.followed_by(self, fields: [FieldSpec]) -> Layout fails LayoutError
 
     end = RecordSize.of(size + declared.default.size) else fail LayoutError.too_large
     fingerprint = declared.fingerprint_after(placed.last()?.fingerprint else 0)
-    placed.push(PlacedField { declared, start: size, end, fingerprint })
+    name_hash = fnv.hash_64(declared.name)
+    placed.push(PlacedField { declared, start: size, end, fingerprint, name_hash })
     size = end
   }
 
@@ -112,7 +119,7 @@ fn Layout.is_version_of(self, other: Layout) -> Bool {
 }
 
 // A handle for getting or setting a field. It works with every version of the field's record, and
-// using it where a layout has another field in its place panics.
+// using it panics where a layout has another field in its place, or has its name in another place.
 pub type Field<T> {
   pub readonly kind: u32,
 
@@ -121,6 +128,7 @@ pub type Field<T> {
   pub readonly default: T,
   index: Size,
   fingerprint: u64,
+  name_hash: u64,  // With the name itself, copying a handle would allocate.
 }
 
 // Looks up a field by name. Do that once, as in `const gain = setup.field<F32>("gain")`.
@@ -140,8 +148,14 @@ pub fn Layout.field<T: Value>(self, name: Str) -> Field<T> fails LayoutError {
     fail LayoutError.wrong_type(name)
   }
 
-  default = T.decode(placed.declared.default, T.zero)
-  Field { kind: @kind, offset: placed.start, default, index, fingerprint: placed.fingerprint }
+  Field {
+    kind: @kind,
+    offset: placed.start,
+    default: T.decode(placed.declared.default, T.zero),
+    index,
+    fingerprint: placed.fingerprint,
+    name_hash: placed.name_hash,
+  }
 }
 
 spec fn FieldSpec.is_of<T: Value>(self, name: Str) -> Bool {
@@ -156,9 +170,11 @@ internal fn Layout.has_field<T: Value>(self, field: Field<T>) -> Bool {
     and placed.end == field.offset + T.width
 }
 
-// Whether it's for a field that comes after all of this layout's, as a later version's would.
+// Whether it's for a new field that comes after all of this layout's, as a later version's would.
 fn Layout.is_too_old_for<T>(self, field: Field<T>) -> Bool {
-  field.index >= @fields.size and field.offset >= @size
+  field.index >= @fields.size
+    and field.offset >= @size
+    and @fields.all(placed => placed.name_hash != field.name_hash)
 }
 
 fn from_another_layout() -> never { panic("the field is from another layout of this kind") }

@@ -227,7 +227,7 @@ pub fn Record.has<T: Value>(self, field: Field<T>) -> Bool {
   claim result == (field.offset + T.width <= @bytes.size)
   claim @layout.has_field(field) or @layout.is_too_old_for(field)
 
-  // Past the schema's own fields there are only zeros, so any handle reads its default there.
+  // Past the schema's own fields there are only zeros, so a newer field reads as its default.
   if not (@layout.has_field(field) or @layout.is_too_old_for(field)) { from_another_layout() }
 
   field.offset + T.width <= @bytes.size
