@@ -49,7 +49,7 @@ demo/main.stet goes on to extensions, refusals and replies in both directions.
 | Reply | `message.reply_into(edit space)` |
 | Reduce a request | `message.reduce_for(description)` |
 
-A field is a u8, u16, u32, u64, i32, Int, F32 or F64, or an array of those. Bad bytes from the other side fail with a `Refusal`. A mistake of your own panics, such as setting a field whose record isn't in the message, or using a handle from another layout of the same kind where this one has a different field, or has that name elsewhere.
+A field is a u8, u16, u32, u64, i32, Int, F32 or F64, or an array of those, or a type of your own that's a `Value`. Bad bytes from the other side fail with a `Refusal`. A mistake of your own panics, such as setting a field whose record isn't in the message, or using a handle from another layout of the same kind where this one has a different field, or has that name elsewhere.
 
 ## The format
 
@@ -91,6 +91,8 @@ A block is one buffer, whose first record is at offset 0. Numbers are little-end
 ## What's checked at run time
 
 `set`, `get`, `has` and `extension` check on every call that the handle or the layout fits, and panic if it doesn't. They compare 64-bit hashes of the declarations, so it's only tested that a fork is told from a version. It's proved that `set` never writes anywhere but exactly one of the record's fields. If a handle's field comes after all that a schema knows, only its name is checked: `get` panics if the schema's layout has that name, and otherwise returns the default.
+
+`field` panics if the field's type doesn't write its default as zeros, or doesn't read zeros as the default. In a `const`, that stops the build. No other value is checked, so it's up to you that a `Value` of your own reads back as it was written.
 
 ## What's only tested
 

@@ -15,6 +15,10 @@ pub type FieldSpec { name: Text, type_name: Text, default: List<u8> }
 
 // Declares a field, whose type is that of its default, as in `field("gain", F32(1.0))`.
 pub fn field<T: Value>(name: Str, default: T) -> FieldSpec {
+  if not is_stored_as_zeros(default) {
+    panic("the field's type doesn't store its default as zeros")
+  }
+
   var bytes = List.filled(T.width, u8(0))
   default.encode(T.zero, edit bytes)
   FieldSpec { name, type_name: T.type_name(), default: bytes }

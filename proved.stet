@@ -16,6 +16,13 @@ fn is_stored_faithfully<T: Value + Plain>(value: T, default: T, filler: u8) -> P
   )
 }
 
+// `field`'s check of a user's own type never refuses one of ours.
+fn can_be_declared<T: Value>(default: T) -> Bool {
+  claim result
+
+  paramblock.is_stored_as_zeros(default)
+}
+
 // Whatever pattern a peer sends for a float is read exactly, unless it's one of the NaNs, which are
 // the patterns above infinity's. Stet has only one NaN, so those all read as that.
 pub proof fn f32_keeps_its_bits(bytes: [u8], default: F32) {
@@ -60,6 +67,7 @@ fn use_with<T: Value + Plain>(call: Call, record: Record, field: Field<T>) {
   var message = copy call.message
   message.set(field, value)
   _ = is_stored_faithfully(value, field.default, 0)
+  _ = can_be_declared(value)
   _ = fits_later_versions<T>(call.layout, call.name, call.more)
   _ = paramblock.is_read_as_set(edit message, call.schema, call.layout, field, value)
   _ = paramblock.is_read_or_listed(edit message, call.schema, call.layout, field, value)

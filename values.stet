@@ -14,7 +14,8 @@ pub trait Value {
   const zero: Self
   type_name() -> Text
 
-  // Both of these are given exactly `width` bytes.
+  // Both of these are given exactly `width` bytes. `encode` has to write all of them, and `decode`
+  // has to undo it.
   decode(bytes: [u8], default: Self) -> Self
   encode(self, default: Self, edit bytes: [u8])
 }
@@ -106,6 +107,18 @@ Array<T: Value + Plain, n> is Value {
       self[i].encode(default[i], edit bytes[i * T.width..(i + 1) * T.width])
     }
   }
+}
+
+// Whether a field's default is written as zeros, over whatever was there, and zeros read as it.
+internal fn is_stored_as_zeros<T: Value>(default: T) -> Bool {
+  zeros = List.filled(T.width, u8(0))
+  is_written_as_zeros(default, default) and is_written_as_zeros(T.decode(zeros, default), default)
+}
+
+fn is_written_as_zeros<T: Value>(value: T, default: T) -> Bool {
+  var bytes = List.filled(T.width, u8(0xff))
+  value.encode(default, edit bytes)
+  is_zeros(bytes)
 }
 
 fn is_zeros(bytes: [u8]) -> Bool {
