@@ -1,4 +1,4 @@
-import paramblock { Layout, field }
+import paramblock { Layout, Value, field }
 import ./studio { setup_v1, setup_v2, rate, channels, gain, position }
 
 test "fields follow the header with no padding" {
@@ -47,6 +47,30 @@ test "mistakes in declaring or looking up a field are refused" {
   expect setup_v1.field<F32>("gain") fails :no_such_field("gain")
   expect setup_v2.field<u32>("gain") fails :wrong_type("gain")
   expect setup_v2.field<[u8; 4]>("rate") fails :wrong_type("rate")
+}
+
+const one_of_each = [
+  field("it", u32(0)),
+  field("it", i32(0)),
+  field("it", F32(0.0)),
+  field("it", u64(0)),
+  field("it", 0),
+  field("it", 0.0),
+  field("it", [u64(0); 1]),
+  field("it", [u32(0); 2]),
+  field("it", [F32(0.0); 2]),
+  field("it", [[u8(0); 2]; 4]),
+  field("it", [[u8(0); 4]; 2]),
+]
+
+fn count_found_as<T: Value>() -> Int {
+  one_of_each.count(declared => Layout(1, "one", [declared]).field<T>("it") succeeds)
+}
+
+test "a field isn't found as another type of the same width" {
+  expect count_found_as<u32>() == 1 and count_found_as<i32>() == 1 and count_found_as<F32>() == 1
+  expect count_found_as<u64>() == 1 and count_found_as<Int>() == 1 and count_found_as<F64>() == 1
+  expect count_found_as<[F32; 2]>() == 1 and count_found_as<[[u8; 2]; 4]>() == 1
 }
 
 test "a mistake in a declaration can be shown" {

@@ -134,3 +134,23 @@ test "every type is stored little-endian, XOR its default" (
   expect stored(wide.0, wide.1) == low_bytes(8, wide.0.bits() ^ wide.1.bits())
   expect stored([u16.wrap(default), 1], [u16.wrap(value), 0x0203]) == low_bytes(2, change) + [2, 2]
 }
+
+// The proofs only cover an array of four bytes.
+test "each item of a long or a nested array is stored XOR its own default" (
+  default: [u16; 12],
+  value: [u16; 12],
+) {
+  var bytes = List<u8>()
+  for i in 0..12 { bytes.put_le16(default[i] ^ value[i]) }
+
+  expect stored(default, value) == bytes
+  expect sent_and_read(default, value) == value
+  expect stored(in_pairs(default), in_pairs(value)) == bytes
+  expect sent_and_read(in_pairs(default), in_pairs(value)) == in_pairs(value)
+}
+
+fn in_pairs(items: [u16; 12]) -> [[u16; 2]; 6] {
+  var pairs = [[u16(0); 2]; 6]
+  for i, item in items { pairs[i / 2][i % 2] = item }
+  pairs
+}
