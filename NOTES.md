@@ -4,6 +4,8 @@
 - **What does a zero mean when a field's default isn't zero?** SPEC.md accepts an unknown tail of zeros, and also supplies defaults. If a gain defaults to 1.0 and a new host asks for 0.0, an old plugin would see zeros, accept them and play at full volume. So each field is stored XOR its default, and zero bytes always mean "the default". The price is that a peer in another language has to do the same for any default that isn't zero, and that a published default can never change.
 - **Which bytes?** SPEC.md names no existing plugin format, so the package has its own, which README.md describes. Links are offsets inside one buffer, and not pointers.
 - **May a request be reduced by dropping a field of a required extension?** Here it may, since the receiver still knows the extension. The loss is listed and marked as required, and the sender decides.
+- **May a reply leave out a field that's set in a required extension?** Here it may. The replier gets `trimmed`, but nothing in the block tells the caller. The alternative is to refuse the reply, as when the extension wasn't offered at all.
+- **Should two sides that disagree about a published field be detected?** They aren't, since a block carries only sizes and kinds. If one side changes a default or reorders fields, the other reads wrong values with no refusal. The alternative is to send a hash of the declarations, which changes the format.
 - **Does anyone need a NaN's sign or payload?** Stet's floats have only one NaN, so no `get` of an F32 or an F64 can return another, and a peer's 0xffc5fd16 reads as 0x7fc00000. It's accepted, since it still means "not a number". A side that needs the pattern can declare the field as a u32 or a u64 whose default is the float's bits, which is the same on the wire.
 
 ## Rules that must always hold
@@ -17,6 +19,7 @@
 ## Other rules
 - A size that ends inside a known field is accepted only if the field's bytes up to there are zeros. The field then counts as not sent.
 - A known extension with a nonzero unknown tail is refused even if it's optional, since the receiver would otherwise act on half of it.
+- An empty array takes no bytes, so `has` is true for it even if the sender's layout ended just before it.
 - A kind that the receiver knows may appear only once in a block. Unknown optional kinds may repeat.
 - A flag bit other than "required" is refused on any record, since it may ask for something. The required bit means nothing on the first record.
 - Bytes between records and after the last one are never read or written.

@@ -67,7 +67,7 @@ A block is one buffer, whose first record is at offset 0. Numbers are little-end
 
 ## What's proved
 
-**From one end of a call to the other** (exchange.stet). Two sides *agree* if their first records are of one kind, and wherever both have a kind, one's layout begins with all of the other's fields.
+**From one end of a call to the other** (exchange.stet). Two sides *agree* if their first records are of one kind, and wherever both have a kind, one's layout begins with all of the other's fields. Where a field is said to read as it was set, both sides use the same handle.
 
 - If a request is accepted, a field that was set in a record that the receiver knows reads as that value. A receiver that's too old for the field accepts only its default.
 - Between sides that agree, a request is refused exactly when it requires an extension that the receiver lacks, or changes a field that the receiver lacks in a record that it knows.
@@ -76,7 +76,7 @@ A block is one buffer, whose first record is at offset 0. Numbers are little-end
 
 **Of each call.**
 
-- `followed_by` keeps the earlier fields as they were, so a handle fits every later version. `layout.field` succeeds exactly when there's a field of that name and type, and returns that field's handle.
+- `followed_by` keeps the earlier fields as they were, so a handle fits every later version. `layout.field` succeeds exactly when a field has that name, and a type of that name and width, and returns that field's handle.
 - A message's bytes are always a well-formed chain of just its records, with their sizes, kinds and flags. A new record has every default, and `add` changes no other record's fields. `blank` has each of the schema's records at its full size, with nothing set.
 - `set` stores its value in one of the record's own fields, and changes no other byte. A value's bytes decode to the same value, and are all zeros only if it's the default. A float that isn't a NaN is read with the exact bits that were sent, and a NaN as a NaN.
 - `read` accepts a block exactly when its chain is well formed and begins with the right kind, every unknown extension is optional, and every known record comes once and has only zeros past its last whole, known field.
@@ -86,7 +86,7 @@ A block is one buffer, whose first record is at offset 0. Numbers are little-end
 - `reduce_for` answers `impossible` exactly when the receiver lacks a required extension, and `complete` exactly when there are no losses. The losses are, in order, each extension that the description lacks and each changed field that doesn't fit. The block is a well-formed chain of all the other records, each with its flags and the fields that fit.
 - Whatever the other side sends, `read`, `reply_into` and `root` finish without panicking or allocating, and so do `extension` and `get` when they're given a layout or a handle that fits. `skipped` and `reduce_for` finish without panicking. `set` doesn't allocate, and doesn't panic for a handle that fits.
 
-**Where the proofs stop.** What's said of fields and values is proved for every type of number, and for an array of four bytes, but not for other arrays or for a `Value` of your own. Nothing is proved about running out of memory, or about a call that panics for a mistake of yours.
+**Where the proofs stop.** What's said of fields and values is proved for every type of number, and for an array of four bytes, but not for other arrays or for a `Value` of your own. That a call doesn't allocate is checked by the compiler for this project's native code, and not for JavaScript. Nothing is proved about running out of memory, or about a call that panics for a mistake of yours.
 
 ## What's checked at run time
 
@@ -99,10 +99,13 @@ A block is one buffer, whose first record is at offset 0. Numbers are little-end
 These are tested by examples, or against plain models on generated versions and damaged blocks:
 
 - that each type's bytes are little-endian and XOR the default, as a peer in another language expects
+- that no two types have the same name
 - that a handle has the default that was declared, and when a layout's declaration is refused
 - which `Refusal` a bad block gets, and the wording of refusals and losses
 - the order of `skipped`, and that it repeats a kind that came twice
 
 ## Speed
 
-For a block of four records, bench/main.stet measured 17 to 40 ns to read it and get three fields, 35 to 80 ns to reply, under 200 ns to reduce it and under 1 µs to build it. Reading or replying to the largest block, 4 GiB of empty extensions, takes 2 to 6 s, depending on the machine's load. A kind is found by a linear search, which suits schemas of dozens of extensions and not many thousands. Build the benchmark with `stet build bench/main.stet`, and the demo likewise.
+For a block of four records, bench/main.stet measured 17 to 40 ns to read it and get three fields, 35 to 80 ns to reply, under 200 ns to reduce it and under 1 µs to build it. For a side with up to three kinds, reading or replying to 4 GiB of empty extensions takes 2 to 6 s, depending on the machine's load. Build the benchmark with `stet build bench/main.stet`, and the demo likewise.
+
+A kind is found by a linear search, so a call's time grows with the block's records times the kinds that the side knows. With 48 kinds, a hostile block took 30 to 60 ms for each MiB, so limit a block's size before you take it on the audio thread.
