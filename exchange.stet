@@ -118,7 +118,7 @@ internal fn ask(caller: Schema, answer: Message) fails Refusal {
 }
 
 // Whatever was offered, a field that the reply has reads as it was set. So does one that it lacks,
-// if the reply was called whole.
+// if the reply was called whole, or if the answer marked the field's extension required.
 internal fn is_answered_as_set<T: Value + Plain>(
   edit answer: Message,
   caller: Schema,
@@ -134,12 +134,17 @@ internal fn is_answered_as_set<T: Value + Plain>(
   spec offer = space
   fit = answer.reply_into(edit space)
   block = caller.read(space)
-  record = block.extension(layout) else return proof_only(fit == :trimmed)
+  spec may_be_lost = fit == :trimmed and not answer.requires_extension(field.kind)
+  record = block.extension(layout) else return proof_only(may_be_lost)
   seen = record.get(field)
   is_answered = record.has(field)
 
   proof view_of_reply(answer, offer, space, record)
   proof view_has_value(answer, record, field, value)
   proof field_that_fits_is_kept(answer, record, room_for(offer, field.kind), field, value)
-  proof_only(if is_answered or fit == :whole { identical(seen, value) })
+  proof_only(if is_answered or not may_be_lost { identical(seen, value) })
+}
+
+spec fn Message.requires_extension(self, kind: u32) -> Bool {
+  kind != @records[0].layout.kind and @record_of(kind) is some(record) and record.need == :required
 }

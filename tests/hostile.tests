@@ -1,7 +1,7 @@
 // Blocks that no honest sender would make, against a plain reader and replier that follow
 // README.md.
 
-import paramblock { Message }
+import paramblock { Message, Need }
 import ./studio { raw, new_side, setup_v2, rate, gain, sidechain_v2, label, surround }
 
 // Where the fields end in the kinds that `new_side` knows, starting with the header.
@@ -61,11 +61,16 @@ fn plain_accepts(bytes: [u8]) -> Bool {
 fn plain_reply(answer: [u8], space: [u8]) -> List<u8>? {
   answers = plain_chain(answer, [1, 2]) else panic("a bad answer")
   slots = (try plain_chain(space, [1, 2])).filter(slot => slot.kind == 1 or slot.kind == 2)
+  if answers.any(r => r.flags == 1 and not slots.any(slot => slot.kind == r.kind)) { return none }
+
   var after = copy space
   for i, slot in slots {
     source = answers.first_where(r => r.kind == slot.kind) else panic("no answer")
     end = (try field_ends(slot.kind)).filter(each => each <= slot.size).last()
       else panic("no header")
+    left_out = answer[source.at + end..source.at + source.size]
+    if source.flags == 1 and left_out.any(byte => byte != 0) { return none }
+
     after.store_le32(slot.at, u32(end))
     after.store_le32(slot.at + 8, if slots.get(i + 1) is some(next) { u32(next.at) } else { 0 })
     for offset in 16..end { after[slot.at + offset] = answer[source.at + offset] }
@@ -128,21 +133,25 @@ fn expect_read_as_plainly(bytes: [u8]) {
     == if records[0].size >= 20 { word(bytes, 16) ^ 48_000 } else { 48_000 }
 }
 
-fn expect_replied_as_plainly(offer: [u8]) {
+fn expect_replied_as_plainly(offer: [u8], need: Need) {
   var answer = Message(setup_v2), space = copy offer
   answer.set(rate, 0xffff_ffff)
   answer.set(gain, 3.0)
-  answer.add(sidechain_v2, :optional)
+  answer.add(sidechain_v2, need)
   answer.set(label, [u8('k'); 8])
 
   if plain_reply(answer.bytes(), offer) is some(after) {
     expect answer.reply_into(edit space) succeeds
     expect space == after
-    expect answer.reduce_for(offer) succeeds
   } else {
     expect answer.reply_into(edit space) fails _
     expect space == offer
+  }
+
+  if plain_chain(offer, [1, 2]) is none {
     expect answer.reduce_for(offer) fails _
+  } else {
+    expect answer.reduce_for(offer) succeeds
   }
 }
 
@@ -153,7 +162,7 @@ test "a damaged block is treated as the plain versions treat it" (
 ) {
   bytes = damaged_block(root, pieces, damage)
   expect_read_as_plainly(bytes)
-  expect_replied_as_plainly(bytes)
+  for need in Need.all { expect_replied_as_plainly(bytes, need) }
 }
 
 test "every change to one byte of a block is treated as the plain versions treat it" {
@@ -162,7 +171,7 @@ test "every change to one byte of a block is treated as the plain versions treat
       var bytes = new_side.blank()
       bytes[at] = u8(byte)
       expect_read_as_plainly(bytes)
-      expect_replied_as_plainly(bytes)
+      for need in Need.all { expect_replied_as_plainly(bytes, need) }
     }
   }
 }

@@ -169,7 +169,14 @@ test "a reduced request is accepted, and its losses are just what's unseen" (
   }
 }
 
-test "a caller can read a reply, which is whole only if nothing is unseen" (
+// Whether this is a required extension, and sets a field that the receiver doesn't know.
+fn ModelRecord.loses_a_required_setting(self) -> Bool {
+  sent = @sent else return false
+  known = @known else return false
+  @kind != 1 and @is_required and @fields[min(known, sent)..sent].any(f => f.value != f.default)
+}
+
+test "a caller can read a reply, which has all that's required, and is whole if nothing is unseen" (
   histories: [History; 4],
 ) {
   records = records_of(histories)
@@ -177,6 +184,13 @@ test "a caller can read a reply, which is whole only if nothing is unseen" (
   var space = receiver_schema(records).blank()
   if has_unknown_required(records) {
     expect answer.reply_into(edit space) fails :not_offered(_)
+    return
+  }
+
+  if records.first_where(record => record.loses_a_required_setting()) is some(short) {
+    reason = "record kind {short.kind} is required but has no room for a field that's set"
+    expect answer.reply_into(edit space) fails refusal and "{refusal}" == reason
+    expect space == receiver_schema(records).blank()
     return
   }
 
