@@ -46,7 +46,7 @@ demo/main.stet goes on to extensions, refusals and replies in both directions.
 | Build a request or an answer | `Message(root)`, `add(layout, :required)` or `:optional`, `set(field, value)`, `bytes()` |
 | Read a block | `schema.read(bytes)`, then `root()`, `extension(layout)` and `skipped()`. A record has `get(field)` and `has(field)` |
 | Offer space for a reply, or describe a receiver | `schema.blank()`. A reply changes the space's headers, so copy the blank over it before each call |
-| Reply | `message.reply_into(edit space)` |
+| Reply | `message.reply_into(edit space)`. It's refused if a field that's set in one of the message's required extensions doesn't fit |
 | Reduce a request | `message.reduce_for(description)` |
 
 A field is a u8, u16, u32, u64, i32, Int, F32 or F64, or an array of those, or a type of your own that's a `Value`. Bad bytes from the other side fail with a `Refusal`. A mistake of your own panics, such as setting a field whose record isn't in the message, or using a handle from another layout of the same kind where this one has a different field, or has that name elsewhere.
@@ -72,7 +72,8 @@ A block is one buffer, whose first record is at offset 0. Numbers are little-end
 - If a request is accepted, a field that was set in a record that the receiver knows reads as that value. A receiver that's too old for the field accepts only its default.
 - Between sides that agree, a request is refused exactly when it requires an extension that the receiver lacks, or changes a field that the receiver lacks in a record that it knows.
 - Between sides that agree, the receiver accepts a request that was reduced for its `blank()`. In a record that it knows, a field then either reads as it was set or is named in a loss.
-- Between sides that agree, a caller that offers its `blank()` gets a reply that it can read, unless the answer requires an extension that the caller lacks. Whatever was offered, a field that the reply has reads as it was set, and if the reply is `whole`, so does one that was left out.
+- Between sides that agree, a caller that offers its `blank()` gets a reply that it can read, unless the answer requires an extension that the caller lacks, or changes a field that the caller lacks in an extension that the answer requires. In those two cases the reply is refused.
+- Whatever was offered, if the caller accepts a reply, a field that the reply has reads as it was set. So does one that was left out, if the reply is `whole`. An extension that the answer requires is always there, and every field of it reads as it was set.
 
 **Of each call.**
 
@@ -82,7 +83,7 @@ A block is one buffer, whose first record is at offset 0. Numbers are little-end
 - `read` accepts a block exactly when its chain is well formed and begins with the right kind, every unknown extension is optional, and every known record comes once and has only zeros past its last whole, known field.
 - `root` and `extension` return that record's own bytes, and `extension` returns none only if the chain has no such kind. `has` says whether the record holds all of a field. If so, `get` decodes those bytes, and otherwise it returns the default. `skipped` has just the chain's kinds that the schema lacks.
 - A reply changes no byte outside the offered records. Each of the answer's fields that wholly fits is copied, and the rest of the room is left as it was. The reply is a well-formed chain of just the records that were offered and answered. Each keeps its kind and flags, and its size is the end of the last field that fits. It's `whole` exactly when every record was offered, with room for every field that's set.
-- A refused reply changes nothing, and it's refused only if the offer is malformed, repeats a record or is for another call, or if one side lacks a record that the other requires.
+- A refused reply changes nothing. It's refused exactly when the offer is malformed, repeats a record that the answer has or is for another call, or one side lacks a record that the other requires, or a field that's set doesn't wholly fit in an extension that the answer requires.
 - `reduce_for` answers `impossible` exactly when the receiver lacks a required extension, and `complete` exactly when there are no losses. The losses are, in order, each extension that the description lacks and each changed field that doesn't fit. The block is a well-formed chain of all the other records, each with its flags and the fields that fit.
 - Whatever the other side sends, `read`, `reply_into` and `root` finish without panicking or allocating, and so do `extension` and `get` when they're given a layout or a handle that fits. `skipped` and `reduce_for` finish without panicking. `set` doesn't allocate, and doesn't panic for a handle that fits.
 
@@ -101,7 +102,7 @@ These are tested by examples, or against plain models on generated versions and 
 - that each type's bytes are little-endian and XOR the default, as a peer in another language expects
 - that no two types have the same name
 - that a handle has the default that was declared, and when a layout's declaration is refused
-- which `Refusal` a bad block gets, and the wording of refusals and losses
+- which `Refusal` a bad block or a refused reply gets, which kind it names, and the wording of refusals and losses
 - the order of `skipped`, and that it repeats a kind that came twice
 
 ## Speed

@@ -21,7 +21,8 @@ pub type Refusal =
   | repeated(u32)      // A kind that the receiver knows appears twice.
   | unknown_tail(u32)  // Something is set in a field that the receiver is too old to know.
   | split_field(u32)   // The record's size ends inside a field that's set.
-  | not_offered(u32)   // A reply has a required extension that the caller left no room for.
+  | not_offered(u32)   // A reply has a required extension that the caller didn't offer.
+  | no_room(u32)       // A reply sets a field of a required extension, and the field doesn't fit.
 
 Refusal is Shown {
   fn text(self) -> Text {
@@ -36,6 +37,7 @@ Refusal is Shown {
       :unknown_tail(kind) => "record kind {kind} sets an unknown field"
       :split_field(kind) => "record kind {kind} ends inside a field that's set"
       :not_offered(kind) => "record kind {kind} is required but wasn't offered"
+      :no_room(kind) => "record kind {kind} is required but has no room for a field that's set"
     }
   }
 }

@@ -102,11 +102,11 @@ spec fn Message.is_named_in<T: Value>(self, losses: [Loss], field: Field<T>) -> 
 }
 
 // A caller that offers its blank block can read the reply, unless that requires an extension that
-// the caller lacks.
+// the caller lacks, or one that sets a field that the caller lacks.
 internal fn ask(caller: Schema, answer: Message) fails Refusal {
   claim if caller.agrees_with(answer) {
     succeeds == every record in answer.records {
-      record.need == :optional or caller.layout_of(record.layout.kind) is not none
+      record.need == :optional or record.at == 0 or caller.can_take(answer, record)
     }
   }
 
@@ -133,6 +133,7 @@ internal fn is_answered_as_set<T: Value + Plain>(
   answer.set(field, value)
   spec offer = space
   fit = answer.reply_into(edit space)
+  proof required_is_answered(answer, offer, space, field.kind)
   block = caller.read(space)
   spec may_be_lost = fit == :trimmed and not answer.requires_extension(field.kind)
   record = block.extension(layout) else return proof_only(may_be_lost)

@@ -3,7 +3,7 @@
 part of paramblock
 
 // `trimmed` means that the caller had no room for an optional extension, or for a field that was
-// set.
+// set in one or in the first record.
 pub type Fit = whole | trimmed
 
 // Writes this message into `space`, a block whose headers say which records the caller wants and
@@ -12,10 +12,11 @@ pub type Fit = whole | trimmed
 // Each record gets as many whole fields as fit, and its size shrinks to match, so the caller can
 // tell what was answered. An optional record that has no answer is taken out of the chain. So the
 // space has to be blanked again before it's offered for another reply.
+//
+// If this message marks an extension required, the reply is refused unless the caller offered it,
+// with room for every field that's set.
 pub fn Message.reply_into(self, edit space: [u8]) -> Fit fails Refusal {
-  claim succeeds
-    == (@accepts_offer(old space)
-      and every record in @records { not record.is_refused_by(old space) })
+  claim succeeds == (@accepts_offer(old space) and @has_room_for_required(old space))
 
   // A refusal changes nothing, and a reply changes nothing outside the offered records.
   claim if fails { space == old space }
@@ -51,11 +52,7 @@ pub fn Message.reply_into(self, edit space: [u8]) -> Fit fails Refusal {
 
   // Every check comes before the first write, so that a refusal changes nothing.
   @check_offer(space)
-  for record in @records {
-    if record.need == :required and find_record(space, record.layout.kind) is none {
-      fail Refusal.not_offered(record.layout.kind)
-    }
-  }
+  @check_required(space)
 
   spec offer = space
   proof records_are_apart(offer)
@@ -139,6 +136,13 @@ spec fn Message.has_room_for(self, record: PlacedRecord, offer: [u8], done: Int)
   }
 }
 
+// Whether the offer has each required extension, with room for what's set in it.
+spec fn Message.has_room_for_required(self, offer: [u8]) -> Bool {
+  every record in @records {
+    if record.at > 0 and record.need == :required { @has_room_for(record, offer, offer.size) }
+  }
+}
+
 // What a byte of a record's room holds after a reply: the answer's if it's in a field that wholly
 // fits, and otherwise what it held before.
 spec fn Message.answered_byte(self, offer: [u8], at: Int, i: Int) -> u8? {
@@ -199,6 +203,29 @@ fn Message.check_offer(self, offer: [u8]) fails Refusal {
     if header.next == 0 { break }
     at = header.next
   }
+}
+
+// Checks that no required extension would be left out of a reply, or lose a field that's set.
+fn Message.check_required(self, offer: [u8]) fails Refusal {
+  proved require @accepts_offer(offer)
+  claim succeeds == @has_room_for_required(offer)
+
+  // An extension that wasn't offered is reported ahead of any that's short of room.
+  var first_short: u32? = none
+  for index, record in @records {
+    invariant (first_short is none) == every i in 1..index {
+      if @records[i].need == :required { @has_room_for(@records[i], offer, offer.size) }
+    }
+
+    if record.at == 0 or record.need == :optional { continue }
+    kind = record.layout.kind
+    at = find_record(offer, kind) else fail Refusal.not_offered(kind)
+    end = record.layout.whole_fields_within(offer.load_le32(at))
+    proof fits_if_rest_is_zeros(self, record, size_at(offer, at))
+    if first_short is none and not is_zeros(@bytes_of(record)[end..]) { first_short = kind }
+  }
+
+  if first_short is some(kind) { fail Refusal.no_room(kind) }
 }
 
 // Copies the fields of `answer` that wholly fit in `slot`, and sets the slot's size to their end.

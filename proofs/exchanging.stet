@@ -227,6 +227,15 @@ proof fn reply_is_accepted(caller: Schema, answer: Message, offer: [u8], reply: 
   if caller.agrees_with(answer) { cut_records_are_accepted(caller, answer, reply) }
 }
 
+proof fn required_is_answered(answer: Message, offer: [u8], reply: [u8], kind: u32) {
+  require answer.has_room_for_required(offer), answer.has_reply_headers(offer, reply)
+  claim if answer.requires_extension(kind) {
+    has_kind(reply, kind)
+      and answer.record_of(kind) is some(sent)
+      and answer.has_room_for(sent, offer, offer.size)
+  }
+}
+
 proof fn view_of_reply(answer: Message, offer: [u8], reply: [u8], view: Record) {
   require answer.accepts_offer(offer), answer.has_reply_headers(offer, reply), view.is_in(reply)
   require reply.size == offer.size
