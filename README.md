@@ -91,7 +91,7 @@ A block is one buffer, whose first record is at offset 0. Numbers are little-end
 
 ## What's checked at run time
 
-`set`, `get`, `has` and `extension` check on every call that the handle or the layout fits, and panic if it doesn't. They compare 64-bit hashes of the declarations, so it's only tested that a fork is told from a version. It's proved that `set` never writes anywhere but exactly one of the record's fields. If a handle's field comes after all that a schema knows, only its name is checked: `get` panics if the schema's layout has that name, and otherwise returns the default.
+`set`, `get`, `has` and `extension` check on every call that the handle or the layout fits, and panic if it doesn't. They compare 64-bit hashes of the declarations, so it's only tested that a fork is told from a version. It's proved that `set` never writes anywhere but exactly one of the record's fields, and that `get` and `has` take a handle that fails that comparison only if its field comes after all of the layout's, both in order and in bytes. Of such a handle, only the name is checked: `get` panics if the schema's layout has that name, and otherwise returns the default.
 
 `field` panics if the field's type doesn't write its default as zeros, or doesn't read zeros as the default. In a `const`, that stops the build. No other value is checked, so it's up to you that a `Value` of your own reads back as it was written.
 

@@ -198,6 +198,15 @@ spec fn Record.is_at(self, block: [u8], at: Int) -> Bool {
   0 <= at <= end <= block.size and @kind == kind_at(block, at) and @bytes == block[at..end]
 }
 
+// A handle can be read if it's for one of the layout's fields, or if it comes after each of them,
+// both in order and in bytes, and has a name of its own. This doesn't call `is_too_old_for`, so
+// that a slip there isn't repeated here.
+spec fn Layout.admits<T: Value>(self, field: Field<T>) -> Bool {
+  @has_field(field) or every index, placed in @fields {
+    index < field.index and placed.end <= field.offset and placed.name_hash != field.name_hash
+  }
+}
+
 // Returns the field's value, or its default if the record is too short to hold all of it.
 pub fn Record.get<T: Value + Plain>(self, field: Field<T>) -> T {
   require field.kind == @kind
@@ -208,10 +217,9 @@ pub fn Record.get<T: Value + Plain>(self, field: Field<T>) -> T {
     identical(result, field.default)
   }
 
+  claim @layout.admits(field)
   claim never panics except [from_another_layout]
-  claim if @layout.has_field(field) or @layout.is_too_old_for(field) {
-    from_another_layout never called
-  }
+  claim if @layout.admits(field) { from_another_layout never called }
 
   claim never allocates
   claim terminates
@@ -225,7 +233,7 @@ pub fn Record.get<T: Value + Plain>(self, field: Field<T>) -> T {
 pub fn Record.has<T: Value>(self, field: Field<T>) -> Bool {
   require field.kind == @kind
   claim result == (field.offset + T.width <= @bytes.size)
-  claim @layout.has_field(field) or @layout.is_too_old_for(field)
+  claim @layout.admits(field)
 
   // Past the schema's own fields there are only zeros, so a newer field reads as its default.
   if not (@layout.has_field(field) or @layout.is_too_old_for(field)) { from_another_layout() }

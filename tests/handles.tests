@@ -78,6 +78,14 @@ test "a handle that an inserted field moved past the schema's end is refused" {
   ) fails tasks.StopReport { .. }
 }
 
+test "a handle from a fork with fewer but wider fields is refused" {
+  sim.allow_panics(2)
+  narrow = Layout(1, "setup", [field("bus", u8(0)), field("mode", u8(0)), field("mute", u8(0))])
+  pan = v1.followed_by([field("pan", u8(64))]).field<u8>("pan")
+  expect tasks.isolated(() => get_from(narrow, pan)) fails tasks.StopReport { .. }
+  expect tasks.isolated(() => is_in(narrow, pan)) fails tasks.StopReport { .. }
+}
+
 test "a handle for a field that two layouts share works with both" {
   var message = Message(v2)
   message.set(each(v1, v3, fork).field<u32>("rate"), 96_000)
