@@ -1,11 +1,7 @@
 # Notes
 
 ## Open questions
-- **What does a zero mean when a field's default isn't zero?** SPEC.md accepts an unknown tail of zeros, and also supplies defaults. If a gain defaults to 1.0 and a new host asks for 0.0, an old plugin would see zeros, accept them and play at full volume. So each field is stored XOR its default, and zero bytes always mean "the default". The price is that a peer in another language has to do the same for any default that isn't zero, and that a published default can never change.
-- **Which bytes?** SPEC.md names no existing plugin format, so the package has its own, which README.md describes. Links are offsets inside one buffer, and not pointers.
-- **May a request be reduced by dropping a field of a required extension?** Here it may, since the receiver still knows the extension. The loss is listed and marked as required, and the sender decides.
-- **Should two sides that disagree about a published field be detected?** They aren't, since a block carries only sizes and kinds. If one side changes a default or reorders fields, the other reads wrong values with no refusal. The alternative is to send a hash of the declarations, which changes the format.
-- **Does anyone need a NaN's sign or payload?** Stet's floats have only one NaN, so no `get` of an F32 or an F64 can return another, and a peer's 0xffc5fd16 reads as 0x7fc00000. It's accepted, since it still means "not a number". A side that needs the pattern can declare the field as a u32 or a u64 whose default is the float's bits, which is the same on the wire.
+None.
 
 ## Rules that must always hold
 1. A setting that I changed is never silently ignored. If a record that the receiver knows has anything but zeros past the fields that it knows, the call is refused.
@@ -23,11 +19,12 @@
 - A kind that the receiver knows may appear only once in a block. Unknown optional kinds may repeat.
 - A flag bit other than "required" is refused on any record, since it may ask for something. The required bit means nothing on the first record.
 - Bytes between records and after the last one are never read or written.
-- A float that isn't a NaN keeps its exact bits, so -0.0 is a change from a default of 0.0. Every NaN reads as a NaN, and is sent as 0x7fc00000, or 0x7ff8000000000000 in an F64.
+- A float that isn't a NaN keeps its exact bits, so -0.0 is a change from a default of 0.0. Every NaN reads as a NaN, and is sent as 0x7fc00000, or 0x7ff8000000000000 in an F64. A side that needs a NaN's sign or payload can declare the field as a u32 or a u64 whose default is the float's bits, which is the same on the wire.
 - A handle fits a layout if the two agree on the name, type and default of its field and of every field before it. Any other handle panics, except that `get` and `has` take one whose field comes after all of the layout's and has a name that the layout lacks, and `get` returns its default. `extension` panics unless the schema has an earlier, the same or a later version of the layout.
 - A reply is refused if the caller marked a record required and the answer lacks it, or the answer marks one required and the caller didn't offer it.
 - A reply is refused as `no_room` if the answer marks an extension required, and a field of it that differs from its default doesn't wholly fit. That names the first such extension in the answer's order, and any other refusal comes ahead of it.
 - Only the answer's mark counts for that. An extension that it marks optional is trimmed even if the caller marked it required, and so is the first record.
 - A reply keeps the caller's flags, and leaves the bytes past its last whole field as they were.
+- A reduction may drop a field that's set in a required extension, since the sender sees that before sending. The loss is listed and marked as required.
 - Dropping a field that has its default isn't a loss. Dropping an extension always is, since its presence may be the request.
 - A receiver's description is checked as an offer is, so one that marks an extension required refuses a request without it.

@@ -53,7 +53,7 @@ A field is a u8, u16, u32, u64, i32, Int, F32 or F64, or an array of those, or a
 
 ## The format
 
-A block is one buffer, whose first record is at offset 0. Numbers are little-endian.
+The format is the package's own. A block is one buffer, whose first record is at offset 0, and its links are offsets and not pointers. Numbers are little-endian.
 
 | Offset in a record | What's there |
 |-|-|
@@ -63,7 +63,7 @@ A block is one buffer, whose first record is at offset 0. Numbers are little-end
 | 12 | u32: 1 if the extension is required, and otherwise 0 |
 | 16 | The fields, in order, with no padding |
 
-**Each field is stored XOR its default,** so zeros always mean "nothing was asked for". Once a version is published, never change its fields or their defaults. The package can't detect two sides that disagree about those.
+**Each field is stored XOR its default,** so zeros always mean "nothing was asked for". A peer in another language has to do the same. Once a version is published, never change its fields or their defaults. A block carries no hash of the declarations, so two sides that disagree about a published field aren't detected, and read wrong values.
 
 ## What's proved
 
