@@ -1,7 +1,7 @@
 # Notes
 
 ## Open questions
-None.
+- Should a description list where each of its fields ends? A wrapper can't tell that a sender's size ends inside a field that the wrapper doesn't know, so it passes those bytes on as they came. If they aren't zeros, a receiver that knows the field refuses the reduction or the reply, as it would the original. This package never makes such a record, and rules 4 and 5 take it that the sender didn't.
 
 ## Rules that must always hold
 1. A setting that I changed is never silently ignored. If a record that the receiver knows has anything but zeros past the fields that it knows, the call is refused.
@@ -11,16 +11,19 @@ None.
 5. The older receiver accepts a request that was reduced for it, and everything that it won't see is in the list of losses.
 6. No bytes from the other side can make reading or replying crash, hang or allocate, or make reducing crash or hang.
 7. If my reply goes through, it holds every field that I set in an extension that I marked required.
+8. Passing a block on loses nothing. Apart from what I set or add, the next receiver reads or refuses it just as it would the original.
+9. A setting that a reduction or a reply leaves out is reported, and a reply never writes part of a field, whether or not I know that field.
+10. No bytes can make taking over crash or hang. Looking, setting, sending and replying never allocate.
 
 ## Other rules
 - A size that ends inside a known field is accepted only if the field's bytes up to there are zeros. The field then counts as not sent.
 - A known extension with a nonzero unknown tail is refused even if it's optional, since the receiver would otherwise act on half of it.
 - An empty array takes no bytes, so `has` is true for it even if the sender's layout ended just before it.
-- A kind that the receiver knows may appear only once in a block. Unknown optional kinds may repeat.
+- A kind that the receiver knows may appear only once in a block. Unknown optional kinds may repeat, except in a block that's taken over.
 - A flag bit other than "required" is refused on any record, since it may ask for something. The required bit means nothing on the first record.
 - Bytes between records and after the last one are never read or written.
 - A float that isn't a NaN keeps its exact bits, so -0.0 is a change from a default of 0.0. Every NaN reads as a NaN, and is sent as 0x7fc00000, or 0x7ff8000000000000 in an F64. A side that needs a NaN's sign or payload can declare the field as a u32 or a u64 whose default is the float's bits, which is the same on the wire.
-- A handle fits a layout if the two agree on the name, type and default of its field and of every field before it. Any other handle panics, except that `get` and `has` take one whose field comes after all of the layout's and has a name that the layout lacks, and `get` returns its default. `extension` panics unless the schema has an earlier, the same or a later version of the layout.
+- A handle fits a layout if the two agree on the name, type and default of its field and of every field before it. Any other handle panics, except that a record's `get` and `has` take one whose field comes after all of the layout's and has a name that the layout lacks, and `get` returns its default. `extension` panics unless the schema has an earlier, the same or a later version of the layout.
 - A reply is refused if the caller marked a record required and the answer lacks it, or the answer marks one required and the caller didn't offer it.
 - A reply is refused as `no_room` if the answer marks an extension required, and a field of it that differs from its default doesn't wholly fit. That names the first such extension in the answer's order, and any other refusal comes ahead of it.
 - Only the answer's mark counts for that. An extension that it marks optional is trimmed even if the caller marked it required, and so is the first record.
@@ -28,3 +31,10 @@ None.
 - A reduction may drop a field that's set in a required extension, since the sender sees that before sending. The loss is listed and marked as required.
 - Dropping a field that has its default isn't a loss. Dropping an extension always is, since its presence may be the request.
 - A receiver's description is checked as an offer is, so one that marks an extension required refuses a request without it.
+- Taking over has the refusals of reading, in the same order, except that it takes unknown required extensions and nonzero unknown bytes. A block of over 16 MiB is refused ahead of them all.
+- Taking over cuts a size that ends inside a known field back to that field's start, and clears the first record's required bit.
+- A record that's shorter than the schema's layout is followed by zeros up to the layout's size, so that it can grow without allocating. So a block may be sent on longer than it came, and a second wrapper's 16 MiB counts those zeros.
+- Setting a field that a record doesn't hold grows the record to that field's end, even if the value is the default. Nothing else grows a record.
+- A message's `get`, `has` and `set` panic on a handle whose record the message lacks, or whose field its layout lacks. `has_extension` goes by kind alone and never panics, so it's true just when `add` would panic for a repeat.
+- A reduction keeps unknown bytes up to the description's size. If any that it cuts isn't zero, that's one loss, after the record's named losses and with its mark.
+- In a reply, a record's unknown bytes count as one last field, which is set if any of them isn't zero.
