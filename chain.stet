@@ -10,7 +10,7 @@ const flags_offset = 12
 const required_flag: u32 = 1
 
 // Why a block was refused. The first three cases hold the offset of the record that's at fault, and
-// the others hold its kind.
+// any other number is its kind.
 pub type Refusal =
   | truncated(Size)  // The record runs past the end of the block.
   | bad_size(Size)   // The record is smaller than its own header.
@@ -18,11 +18,12 @@ pub type Refusal =
   | unknown_flags(u32)
   | wrong_root(u32)  // The first record isn't of the kind that this call takes.
   | unknown_required(u32)
-  | repeated(u32)      // A kind that the receiver knows appears twice.
+  | repeated(u32)      // A kind that the receiver knows or takes over appears twice.
   | unknown_tail(u32)  // Something is set in a field that the receiver is too old to know.
   | split_field(u32)   // The record's size ends inside a field that's set.
   | not_offered(u32)   // A reply has a required extension that the caller didn't offer.
   | no_room(u32)       // A reply sets a field of a required extension, and the field doesn't fit.
+  | too_long           // The block is too long to take over.
 
 Refusal is Shown {
   fn text(self) -> Text {
@@ -38,6 +39,7 @@ Refusal is Shown {
       :split_field(kind) => "record kind {kind} ends inside a field that's set"
       :not_offered(kind) => "record kind {kind} is required but wasn't offered"
       :no_room(kind) => "record kind {kind} is required but has no room for a field that's set"
+      :too_long => "the block is too long to pass on"
     }
   }
 }

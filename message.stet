@@ -5,13 +5,16 @@ part of paramblock
 // What a receiver that doesn't know an extension should do: refuse the call, or skip it.
 pub type Need = required | optional
 
-// A block that's being built, with each record at its layout's full size. Build it once, away from
-// the audio thread, since setting a field and sending it don't allocate.
+// A block that's being built, or that was taken over. Make it away from the audio thread. After
+// that, looking at a field, setting one and sending the block don't allocate.
 pub type Message { block: List<u8>, records: List<PlacedRecord> }
   claim @records.size >= 1 and @records[0].at == 0 and @records[0].need == :required
   claim every record in @records { record.end() <= @block.size and record.has_header_in(@block) }
+  claim every record in @records {
+    record.has_whole_fields() and record.has_clear_room_in(@block)
+  }
 
-  // The records fill the block, in order, and each has its own kind.
+  // The records and their room fill the block, in order, and each has its own kind.
   claim @records[@records.size - 1].end() == @block.size
   claim every record in @records { record.at <= u32.max_value() }
   claim every i in 1..@records.size { @records[i - 1].end() == @records[i].at }
@@ -21,16 +24,28 @@ pub type Message { block: List<u8>, records: List<PlacedRecord> }
     }
   }
 
-type PlacedRecord { layout: Layout, at: Size, need: Need }
+// A record that was taken over may not have its layout's size. A longer one ends in unknown bytes,
+// and a shorter one is followed by room for the rest of its fields. If its kind is unknown, its
+// layout has no fields.
+type PlacedRecord { layout: Layout, at: Size, size: RecordSize, need: Need }
 
-spec fn PlacedRecord.end(self) -> Int { @at + @layout.size }
+spec fn PlacedRecord.end(self) -> Int { @at + max(@size, @layout.size) }
+
+spec fn PlacedRecord.has_whole_fields(self) -> Bool {
+  @size >= @layout.size or @layout.whole_fields_within(@size) == @size
+}
+
+// The room is zeros, so the fields that the record doesn't hold yet have their defaults there.
+spec fn PlacedRecord.has_clear_room_in(self, block: [u8]) -> Bool {
+  every i in @at + @size..@end() { block.get(i) == 0 }
+}
 
 spec fn PlacedRecord.flags(self) -> Int {
   if @at > 0 and @need == :required { 1 } else { 0 }
 }
 
 spec fn PlacedRecord.has_header_in(self, block: [u8]) -> Bool {
-  size_at(block, @at) == @layout.size
+  size_at(block, @at) == @size
     and kind_at(block, @at) == @layout.kind
     and link_at(block, @at) == (if @end() == block.size { 0 } else { @end() })
     and flags_at(block, @at) == @flags()
@@ -38,18 +53,20 @@ spec fn PlacedRecord.has_header_in(self, block: [u8]) -> Bool {
 
 // Starts a message with its first record. Every field has its default.
 pub fn Message.new(root: Layout) -> Message {
-  claim result.records.size == 1 and result.records[0].layout == root
+  claim result.records == [PlacedRecord { layout: root, at: 0, size: root.size, need: :required }]
   claim every i in 16..result.block.size { result.block[i] == 0 }
 
   var block = List<u8>()
   put_blank_record(edit block, root, flags: 0)
-  Message { block, records: [PlacedRecord { layout: root, at: 0, need: :required }] }
+  first = PlacedRecord { layout: root, at: 0, size: root.size, need: :required }
+  Message { block, records: [first] }
 }
 
 // Adds an extension, of a kind that the message doesn't have yet. Every field has its default.
 // Links are u32s, so the records before it have to take less than 4 GiB.
 pub fn Message.add(edit self, layout: Layout, need: Need) {
-  claim @records == old @records + [PlacedRecord { layout, at: old @block.size, need }]
+  spec added = PlacedRecord { layout, at: old @block.size, size: layout.size, need }
+  claim @records == old @records + [added]
   claim every i in old @block.size + 16..@block.size { @block[i] == 0 }
 
   // The fields that were there keep their values.
@@ -63,7 +80,7 @@ pub fn Message.add(edit self, layout: Layout, need: Need) {
   at = @block.size
   @block.store_le32(@records[@records.size - 1].at + link_offset, u32(at))
   put_blank_record(edit @block, layout, flags: if need == :required { required_flag } else { 0 })
-  @records.push(PlacedRecord { layout, at, need })
+  @records.push(PlacedRecord { layout, at, size: layout.size, need })
 }
 
 // Sets a field. The message has to have its record, in a version that has the field.
