@@ -66,6 +66,8 @@ fn use_with<T: Value + Plain>(call: Call, record: Record, field: Field<T>) {
   value = record.get(field)
   var message = copy call.message
   message.set(field, value)
+  _ = message.has(field)
+  _ = message.get(field)
   _ = is_stored_faithfully(value, field.default, 0)
   _ = can_be_declared(value)
   _ = fits_later_versions<T>(call.layout, call.name, call.more)
