@@ -51,6 +51,15 @@ spec fn PlacedRecord.has_header_in(self, block: [u8]) -> Bool {
     and flags_at(block, @at) == @flags()
 }
 
+// Returns where the last field ends that the record holds, and that lies wholly within `room`
+// bytes. There's no telling where unknown bytes could be split, so they count as one last field.
+fn PlacedRecord.whole_fields_within(self, room: RecordSize) -> RecordSize {
+  claim result <= room and result <= @size
+  claim if room >= @size { result == @size } else { result == @layout.whole_fields_within(room) }
+
+  if room >= @size { @size } else { @layout.whole_fields_within(room) }
+}
+
 // Starts a message with its first record. Every field has its default.
 pub fn Message.new(root: Layout) -> Message {
   claim result.records == [PlacedRecord { layout: root, at: 0, size: root.size, need: :required }]
@@ -243,8 +252,20 @@ spec fn Message.is_set(self, record: PlacedRecord, placed: PlacedField) -> Bool 
   any i in record.at + placed.start..record.at + placed.end { @block.get(i) != 0 }
 }
 
-// Whether every field that's set lies wholly within the record's first `room` bytes.
+// Whether any of a record's unknown bytes, from the offset `first` on, isn't zero.
+spec fn Message.sets_unknown_from(self, record: PlacedRecord, first: Int) -> Bool {
+  any i in record.at + max(first, record.layout.size)..record.at + record.size {
+    @block.get(i) != 0
+  }
+}
+
+// Whether every field that's set lies wholly within the record's first `room` bytes, where its
+// unknown bytes count as one field.
 spec fn Message.fits(self, record: PlacedRecord, room: Int) -> Bool {
+  @known_fields_fit(record, room) and (record.size <= room or not @sets_unknown_from(record, 16))
+}
+
+spec fn Message.known_fields_fit(self, record: PlacedRecord, room: Int) -> Bool {
   every placed in record.layout.fields { placed.end <= room or not @is_set(record, placed) }
 }
 
@@ -267,7 +288,7 @@ fn Message.index_of(self, kind: u32) -> Size? {
 fn Message.bytes_of(self, record: PlacedRecord) -> [u8] {
   from self
 
-  @block[record.at..record.at + record.layout.size]
+  @block[record.at..record.at + record.size]
 }
 
 // A block with each of the schema's records at its full size, and nothing set. It serves both as

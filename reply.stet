@@ -14,7 +14,8 @@ pub type Fit = whole | trimmed
 // space has to be blanked again before it's offered for another reply.
 //
 // If this message marks an extension required, the reply is refused unless the caller offered it,
-// with room for every field that's set.
+// with room for every field that's set. A record's unknown bytes count as one last field, which is
+// set if any of them isn't zero.
 pub fn Message.reply_into(self, edit space: [u8]) -> Fit fails Refusal {
   claim succeeds == (@accepts_offer(old space) and @has_room_for_required(old space))
 
@@ -81,10 +82,10 @@ pub fn Message.reply_into(self, edit space: [u8]) -> Fit fails Refusal {
     room = Int(space.load_le32(at))
     next = space.load_le32(at + link_offset)
     if @record_of(space.load_le32(at + kind_offset)) is some(record) {
-      fit = record.layout.fill(edit space[at..at + room], @bytes_of(record))
+      fit = record.fill(edit space[at..at + room], @bytes_of(record))
       proof fits_if_rest_is_zeros(self, record, room)
       if fit == :whole { whole_count += 1 }
-      prove size_at(space, at) == record.layout.whole_fields_within(size_at(offer, at))
+      prove size_at(space, at) == record.whole_fields_within(size_at(offer, at))
       proof answer_a_record(self, offer, before, space, last_answered, at)
       last_answered = at
     } else {
@@ -120,7 +121,7 @@ spec fn Message.leaves_header(self, offer: [u8], reply: [u8], at: Int) -> Bool {
   kind_at(reply, at) == kind_at(offer, at)
     and flags_at(reply, at) == flags_at(offer, at)
     and if @record_of(u32(kind_at(offer, at))) is some(record) {
-      room >= 16 and size_at(reply, at) == record.layout.whole_fields_within(room)
+      room >= 16 and size_at(reply, at) == record.whole_fields_within(room)
     } else {
       size_at(reply, at) == room and link_at(reply, at) == link_at(offer, at)
     }
@@ -149,7 +150,7 @@ spec fn Message.answered_byte(self, offer: [u8], at: Int, i: Int) -> u8? {
   room = size_at(offer, at)
   if @record_of(u32(kind_at(offer, at))) is some(record)
       and room >= 16
-      and i - at < record.layout.whole_fields_within(room) {
+      and i - at < record.whole_fields_within(room) {
     return @block.get(record.at + i - at)
   }
 
@@ -220,7 +221,7 @@ fn Message.check_required(self, offer: [u8]) fails Refusal {
     if record.at == 0 or record.need == :optional { continue }
     kind = record.layout.kind
     at = find_record(offer, kind) else fail Refusal.not_offered(kind)
-    end = record.layout.whole_fields_within(offer.load_le32(at))
+    end = record.whole_fields_within(offer.load_le32(at))
     proof fits_if_rest_is_zeros(self, record, size_at(offer, at))
     if first_short is none and not is_zeros(@bytes_of(record)[end..]) { first_short = kind }
   }
@@ -229,7 +230,7 @@ fn Message.check_required(self, offer: [u8]) fails Refusal {
 }
 
 // Copies the fields of `answer` that wholly fit in `slot`, and sets the slot's size to their end.
-fn Layout.fill(self, edit slot: [u8], answer: [u8]) -> Fit {
+fn PlacedRecord.fill(self, edit slot: [u8], answer: [u8]) -> Fit {
   require header_size <= slot.size <= u32.max_value(), answer.size == @size
   claim every i in 16..slot.size {
     slot[i] == if i < @whole_fields_within(slot.size) { answer[i] } else { (old slot)[i] }

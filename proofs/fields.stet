@@ -5,7 +5,7 @@ part of paramblock
 proof fn fits_if_rest_is_zeros(message: Message, record: PlacedRecord, room: Int) {
   require message.records.has(record), 16 <= room <= u32.max_value()
   claim message.fits(record, room)
-    == every i in record.at + record.layout.whole_fields_within(room)..record.end() {
+    == every i in record.at + record.whole_fields_within(room)..record.end() {
       message.block[i] == 0
     }
 

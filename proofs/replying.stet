@@ -40,7 +40,7 @@ proof fn answer_a_record(
     or (message.has_headers_before(offer, before, last, at) and link_at(before, last) == at)
   require every i in 0..at + 16 { after[i] == before[i] or at <= i < at + 4 }
   require message.record_of(u32(kind_at(offer, at))) is some(record)
-    and size_at(after, at) == record.layout.whole_fields_within(size_at(offer, at))
+    and size_at(after, at) == record.whole_fields_within(size_at(offer, at))
 
   claim message.has_headers_before(offer, after, at, next_or_end(offer, at))
   claim link_at(after, at) == link_at(offer, at)
