@@ -8,18 +8,21 @@ pub type Reduction =
   | lossy(List<u8>, List<Loss>)
   | impossible(List<Loss>)  // The receiver doesn't know a required extension.
 
-// Something that was asked for and that the receiver won't see: a field that was set, or with no
-// `field`, a whole extension. `need` is the record's, and a first record counts as required.
-pub data Loss { kind: u32, record: Text, field: Text?, need: Need }
+// Something that was asked for and that the receiver won't see. It's a field that was set, or
+// unknown bytes that weren't zeros, or if it's neither, a whole extension. `need` is the record's,
+// and a first record counts as required.
+pub data Loss { kind: u32, record: Text, field: Text?, need: Need, is_unknown_fields: Bool = false }
 
 Loss is Shown {
   fn text(self) -> Text {
+    if @is_unknown_fields { return "{@record} (unknown fields)" }
     if @field is some(name) { "{@record}.{name}" } else { "{@record} ({@need.name} extension)" }
   }
 }
 
 // Works out what to send to the receiver whose `Schema.blank()` is `description`. Each record keeps
-// the whole fields that the receiver knows. Losses are listed in the message's order.
+// the whole fields that the receiver knows, whether or not this side does. Losses are listed in the
+// message's order.
 pub fn Message.reduce_for(self, description: [u8]) -> Reduction fails Refusal {
   claim succeeds == @accepts_offer(description)
 
@@ -63,7 +66,7 @@ pub fn Message.reduce_for(self, description: [u8]) -> Reduction fails Refusal {
       continue
     }
 
-    end = record.layout.whole_fields_within(description.load_le32(known_at))
+    end = record.reduced_size(description.load_le32(known_at))
     proof room_is_found(description, record.layout.kind, known_at)
     @list_fields_lost(edit losses, record, end)
     proof cutting_loses_the_same(self, record, room_for(description, record.layout.kind))
@@ -79,6 +82,18 @@ pub fn Message.reduce_for(self, description: [u8]) -> Reduction fails Refusal {
   if losses.is_empty() { :complete(block) } else { :lossy(block, losses) }
 }
 
+// A description's size is where one of the receiver's fields ends, so unlike the room in an offer,
+// it's a safe place to cut unknown bytes.
+fn PlacedRecord.reduced_size(self, room: RecordSize) -> RecordSize {
+  claim if room >= @layout.size {
+    result == min(room, @size)
+  } else {
+    result == @whole_fields_within(room)
+  }
+
+  if @layout.size <= room < @size { room } else { @whole_fields_within(room) }
+}
+
 // Puts a record at the end of a chain whose last record is at `last_at`, or begins a chain with it.
 fn append_record(edit block: List<u8>, last_at: Size, record: [u8]) {
   require header_size <= record.size <= u32.max_value(), block.size <= u32.max_value()
@@ -92,15 +107,21 @@ fn append_record(edit block: List<u8>, last_at: Size, record: [u8]) {
   block.store_le32(at + link_offset, 0)
 }
 
-// Adds a loss for each field that's set, and that a record cut at `end` leaves out.
+// Adds a loss for each field that's set, and that a record cut at `end` leaves out. The unknown
+// bytes that it leaves out count as one.
 fn Message.list_fields_lost(self, edit losses: List<Loss>, record: PlacedRecord, end: RecordSize) {
   proved require @records.has(record)
-  claim losses == old losses + @fields_lost(record, end, record.layout.fields.size)
+  claim losses == old losses + @lost_by_cutting(record, end)
 
   for placed in record.layout.fields {
     if placed.end > end and not is_zeros(@block[record.at + placed.start..record.at + placed.end]) {
       losses.push(record.loss(placed.declared.name))
     }
+  }
+
+  first_cut = max(end, record.layout.size)
+  if first_cut < record.size and not is_zeros(@bytes_of(record)[first_cut..]) {
+    losses.push(Loss { ..record.loss(none), is_unknown_fields: true })
   }
 }
 
@@ -141,10 +162,25 @@ spec fn Message.losses_before(self, description: [u8], count: Int) -> [Loss] {
   layout = record.layout
   @losses_before(description, count - 1)
     + if has_kind(description, layout.kind) {
-      @fields_lost(record, room_for(description, layout.kind), layout.fields.size)
+      @lost_by_cutting(record, room_for(description, layout.kind))
     } else {
       [Loss { kind: layout.kind, record: layout.name, field: none, need: record.need }]
     }
+}
+
+// What's set in a record past its first `room` bytes: the named fields, and then the unknown ones.
+spec fn Message.lost_by_cutting(self, record: PlacedRecord, room: Int) -> [Loss] {
+  layout = record.layout
+  unknown = Loss {
+    kind: layout.kind,
+    record: layout.name,
+    field: none,
+    need: record.need,
+    is_unknown_fields: true,
+  }
+
+  @fields_lost(record, room, layout.fields.size)
+    + if @sets_unknown_from(record, room) { [unknown] } else { [] }
 }
 
 // Those of a record's first `count` fields that are set, and don't wholly fit in `room` bytes.
@@ -189,7 +225,7 @@ spec fn Message.is_reduced_to(self, block: [u8], description: [u8], count: Int) 
 // The block has this record at `at`, with its flags and with just the fields that fit in `room`.
 spec fn Message.is_cut_copy(self, record: PlacedRecord, room: Int, block: [u8], at: Int) -> Bool {
   16 <= room <= u32.max_value()
-    and size_at(block, at) == record.layout.whole_fields_within(room)
+    and size_at(block, at) == record.reduced_size(room)
     and kind_at(block, at) == record.layout.kind
     and flags_at(block, at) == record.flags()
     and every i in at + 16..at + size_at(block, at) {

@@ -11,7 +11,7 @@ proof fn room_is_found(description: [u8], kind: Int, at: Int) {
 proof fn cutting_loses_the_same(message: Message, record: PlacedRecord, room: Int) {
   require 16 <= room <= u32.max_value()
   claim every count in 0..=record.layout.fields.size {
-    message.fields_lost(record, record.layout.whole_fields_within(room), count)
+    message.fields_lost(record, record.reduced_size(room), count)
       == message.fields_lost(record, room, count)
   }
 }
@@ -56,7 +56,7 @@ proof fn keep_a_record(
 
   require has_kind(description, record.layout.kind), 16 <= room <= u32.max_value()
 
-  spec copied = message.block[record.at..record.at + record.layout.whole_fields_within(room)]
+  spec copied = message.block[record.at..record.at + record.reduced_size(room)]
 
   require is_appended(before, after, last, copied), before.size <= u32.max_value()
   require if index == 0 {
