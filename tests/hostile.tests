@@ -1,8 +1,8 @@
-// Blocks that no honest sender would make, against a plain reader and replier that follow
+// Blocks that no honest sender would make, against a plain reader, replier and wrapper that follow
 // README.md.
 
-import paramblock { Message, Need }
-import ./studio { raw, new_side, setup_v2, rate, gain, sidechain_v2, label, surround }
+import paramblock { Message, Need, Schema }
+import ./studio { raw, old_side, new_side, setup_v2, rate, gain, sidechain_v2, label, surround }
 
 // Where the fields end in the kinds that `new_side` knows, starting with the header.
 fn field_ends(kind: Int) -> List<Int>? {
@@ -21,6 +21,10 @@ fn word(bytes: [u8], at: Int) -> Int { [0, 1, 2, 3].sum(i => Int(bytes[at + i]) 
 // The records of a well-formed chain that starts with kind 1 and has no required kind outside
 // `known`, and no kind in `known` twice.
 fn plain_chain(bytes: [u8], known: [Int]) -> List<PlainRecord>? {
+  plain_chain_where(bytes, kind => known.has(kind))
+}
+
+fn plain_chain_where(bytes: [u8], is_known: fn(Int) -> Bool) -> List<PlainRecord>? {
   var records = List<PlainRecord>(), at = 0
   loop {
     if at + 16 > bytes.size { return none }
@@ -33,13 +37,14 @@ fn plain_chain(bytes: [u8], known: [Int]) -> List<PlainRecord>? {
     }
 
     if record.size < 16 or at + record.size > bytes.size or record.flags > 1 { return none }
-    if record.flags == 1 and not known.has(record.kind) { return none }
+    if record.flags == 1 and not is_known(record.kind) { return none }
     records.push(record)
     if record.next == 0 { break }
     if record.next < at + record.size { return none }
     at = record.next
   }
 
+  known = records.map(r => r.kind).filter(kind => is_known(kind))
   if records[0].kind != 1 or known.any(kind => records.count(r => r.kind == kind) > 1) {
     return none
   }
@@ -77,6 +82,26 @@ fn plain_reply(answer: [u8], space: [u8]) -> List<u8>? {
   }
 
   after
+}
+
+// What `new_side` sends on after it takes a block over, or none if it refuses to.
+fn plain_take_over(bytes: [u8]) -> List<u8>? {
+  var sent = List<u8>()
+  for record in try plain_chain_where(bytes, _ => true) {
+    ends = field_ends(record.kind) else [16]
+    room = max(record.size, try ends.last())
+    size = if record.size == room { room } else { try ends.last_where(end => end <= record.size) }
+    if bytes[record.at + size..record.at + record.size].any(byte => byte != 0) { return none }
+
+    next = if record.next == 0 { 0 } else { sent.size + room }
+    flags = if record.at == 0 { 0 } else { record.flags }
+    sent.extend(
+      raw(u32(record.kind), bytes[record.at + 16..record.at + size], u32(next), u32(flags))
+    )
+    sent.grow_by(room - size, 0)
+  }
+
+  sent
 }
 
 // Random bytes are almost never a chain, so the tests build one and then damage it.
@@ -155,6 +180,28 @@ fn expect_replied_as_plainly(offer: [u8], need: Need) {
   }
 }
 
+// What a receiver makes of a block, in words.
+fn reading_of(receiver: Schema, bytes: [u8]) -> Text {
+  block = receiver.read(bytes) catch refusal { return "{refusal}" }
+  setup = block.root()
+  sidechain =
+    block.extension(sidechain_v2).map(found => "{found.has(label)} {found.get(label).load_le64(0)}")
+  "{setup.get(rate)} {setup.has(gain)} {setup.get(gain).bits()} {sidechain else "-"} {block.skipped()}"
+}
+
+fn expect_taken_over_as_plainly(bytes: [u8]) {
+  if plain_take_over(bytes) is some(sent) {
+    expect new_side.take_over(bytes).bytes() == sent
+    expect reading_of(new_side, sent) == reading_of(new_side, bytes)
+    expect reading_of(old_side, sent) == reading_of(old_side, bytes)
+  } else {
+    expect new_side.take_over(bytes) fails _
+  }
+
+  passed = old_side.take_over(bytes) catch _ { return }
+  expect reading_of(new_side, passed.bytes()) == reading_of(new_side, bytes)
+}
+
 test "a damaged block is treated as the plain versions treat it" (
   root: Body,
   pieces: Pieces,
@@ -162,6 +209,7 @@ test "a damaged block is treated as the plain versions treat it" (
 ) {
   bytes = damaged_block(root, pieces, damage)
   expect_read_as_plainly(bytes)
+  expect_taken_over_as_plainly(bytes)
   for need in Need.all { expect_replied_as_plainly(bytes, need) }
 }
 
@@ -171,6 +219,7 @@ test "every change to one byte of a block is treated as the plain versions treat
       var bytes = new_side.blank()
       bytes[at] = u8(byte)
       expect_read_as_plainly(bytes)
+      expect_taken_over_as_plainly(bytes)
       for need in Need.all { expect_replied_as_plainly(bytes, need) }
     }
   }

@@ -197,3 +197,134 @@ test "a caller can read a reply, which has all that's required, and is whole if 
   expect answer.reply_into(edit space) == if unseen(records).is_empty() { :whole } else { :trimmed }
   expect_received(records, space)
 }
+
+// A wrapper stands between the two sides. It has an age for each kind, and may set one field of it.
+data WrapperHistory { age: Age?, change: (Age, Small)? }
+
+// A record as the wrapper passes it on, and how many of its fields the wrapper knows.
+data PassedRecord { record: ModelRecord, named: Size? }
+
+fn pass_through(
+  histories: [History; 4],
+  wrapper: [WrapperHistory; 4],
+) -> (Message, List<PassedRecord>) {
+  records = records_of(histories)
+  var passed = List<PassedRecord>()
+  for i, record in records {
+    age = wrapper[i].age else if i == 0 { 0 } else { none }
+    passed.push(PassedRecord { record, named: age.map(count => min(count, record.fields.size)) })
+  }
+
+  schema = receiver_schema(passed.map(each => ModelRecord { ..each.record, known: each.named }))
+  var message = schema.take_over(sender_message(records).bytes())
+  for i, history in wrapper {
+    (index, value) = history.change else continue
+    named = passed[i].named else continue
+    edit record = passed[i].record
+    sent = record.sent else continue
+    if index >= named { continue }
+
+    layout = record.layout(named)
+    if record.fields[index].is_wide {
+      message.set(layout.field<u32>("f{index}"), wide(value))
+    } else {
+      message.set(layout.field<u8>("f{index}"), value)
+    }
+
+    for between in sent..index {
+      record.fields[between].value = record.fields[between].default
+    }
+
+    record.fields[index].value = value
+    record.sent = max(sent, index + 1)
+  }
+
+  (message, passed)
+}
+
+// Whether a field from `first` on is set, and is one that the wrapper doesn't know.
+fn PassedRecord.sets_unknown_from(self, first: Int) -> Bool {
+  sent = @record.sent else return false
+  @record.fields[min(max(first, @named else 0), sent)..sent].any(f => f.value != f.default)
+}
+
+fn PassedRecord.losses(self) -> List<Text> {
+  sent = @record.sent else return []
+  name = if @named is none { "record kind {@record.kind}" } else { "r{@record.kind}" }
+  known = @record.known
+    else return ["{name} ({if @record.is_required { "required" } else { "optional" }} extension)"]
+
+  var names = unseen([ModelRecord { ..@record, sent: min(sent, @named else 0) }])
+  if @sets_unknown_from(known) { names.push("{name} (unknown fields)") }
+  names
+}
+
+// The record as a reply has it, where the fields that the wrapper doesn't know go together.
+fn PassedRecord.replied(self) -> ModelRecord {
+  sent = @record.sent else return @record
+  if sent <= (@record.known else 0) { return @record }
+  ModelRecord { ..@record, sent: min(sent, @named else 0) }
+}
+
+fn PassedRecord.is_trimmed(self) -> Bool {
+  not unseen([@record]).is_empty() or (@replied().sent != @record.sent and @sets_unknown_from(0))
+}
+
+test "a request that's passed on is received as if the sender had made the wrapper's changes" (
+  histories: [History; 4],
+  wrapper: [WrapperHistory; 4],
+) {
+  (request, passed) = pass_through(histories, wrapper)
+  records = passed.map(each => each.record)
+  if unseen(records).all(name => name.ends_with("(optional extension)")) {
+    expect_received(records, request.bytes())
+  } else {
+    schema = receiver_schema(records)
+    expect schema.read(request.bytes()) fails :unknown_tail(_) | :unknown_required(_)
+  }
+}
+
+test "a wrapper's reduction keeps all that the receiver knows, and lists the rest" (
+  histories: [History; 4],
+  wrapper: [WrapperHistory; 4],
+) {
+  (request, passed) = pass_through(histories, wrapper)
+  records = passed.map(each => each.record)
+  expected = passed.flat_map(each => each.losses())
+  match request.reduce_for(receiver_schema(records).blank()) {
+    :complete(bytes) => {
+      expect expected.is_empty()
+      expect_received(records, bytes)
+    }
+    :lossy(bytes, losses) => {
+      expect not has_unknown_required(records) and not losses.is_empty()
+      expect losses.map(loss => "{loss}") == expected
+      expect_received(records, bytes)
+    }
+    :impossible(losses) => {
+      expect has_unknown_required(records)
+      expect losses.map(loss => "{loss}") == expected
+    }
+  }
+}
+
+test "a wrapper's reply has all of a record's unknown fields or none, and says what it left out" (
+  histories: [History; 4],
+  wrapper: [WrapperHistory; 4],
+) {
+  (answer, passed) = pass_through(histories, wrapper)
+  records = passed.map(each => each.record)
+  var space = receiver_schema(records).blank()
+  short = passed[1..].first_where(each => each.record.is_required and each.is_trimmed())
+  if has_unknown_required(records) {
+    expect answer.reply_into(edit space) fails :not_offered(_)
+  } else if short is some(first) {
+    expect answer.reply_into(edit space) fails :no_room(kind) and kind == first.record.kind
+  } else {
+    expect (answer.reply_into(edit space) == :trimmed) == passed.any(each => each.is_trimmed())
+    expect_received(passed.map(each => each.replied()), space)
+    return
+  }
+
+  expect space == receiver_schema(records).blank()
+}
