@@ -7,7 +7,13 @@ pub type Need = required | optional
 
 // A block that's being built, or that was taken over. Make it away from the audio thread. After
 // that, looking at a field, setting one and sending the block don't allocate.
-pub type Message { block: List<u8>, records: List<PlacedRecord> }
+pub type Message {
+  block: List<u8>,
+  records: List<PlacedRecord>,
+
+  // The index of each record that was taken over, by its kind. Any that were added come after them.
+  taken_indexes: Map<u32, Size> = Map(),
+}
   claim @records.size >= 1 and @records[0].at == 0 and @records[0].need == :required
   claim every record in @records { record.end() <= @block.size and record.has_header_in(@block) }
   claim every record in @records {
@@ -23,6 +29,18 @@ pub type Message { block: List<u8>, records: List<PlacedRecord> }
       @records[j].end() <= record.at and @records[j].layout.kind != record.layout.kind
     }
   }
+
+  claim are_indexed(@records, @taken_indexes)
+
+spec fn are_indexed(records: [PlacedRecord], indexes: Map<u32, Size>) -> Bool {
+  indexes.size <= records.size
+    and every i in 0..indexes.size { indexes.has(records[i].layout.kind) }
+    and every kind: u32 {
+      if indexes.get(kind) is some(index) {
+        index < records.size and records[index].layout.kind == kind
+      }
+    }
+}
 
 // A record that was taken over may not have its layout's size. A longer one ends in unknown bytes,
 // and a shorter one is followed by room for the rest of its fields. If its kind is unknown, its
@@ -269,19 +287,20 @@ spec fn Message.known_fields_fit(self, record: PlacedRecord, room: Int) -> Bool 
   every placed in record.layout.fields { placed.end <= room or not @is_set(record, placed) }
 }
 
-fn Message.record_of(self, kind: u32) -> read PlacedRecord? {
+inline fn Message.record_of(self, kind: u32) -> read PlacedRecord? {
   claim (result is not none) == @records.any(record => record.layout.kind == kind)
   claim if result is some(record) { record.layout.kind == kind and @records.has(record) }
 
   @records[try @index_of(kind)]
 }
 
-fn Message.index_of(self, kind: u32) -> Size? {
+inline fn Message.index_of(self, kind: u32) -> Size? {
   claim (result is not none) == @records.any(record => record.layout.kind == kind)
   claim if result is some(index) {
     index < @records.size and @records[index].layout.kind == kind
   }
 
+  if @is_large() { return @look_up(kind) }
   @records.find_where(record => record.layout.kind == kind)
 }
 

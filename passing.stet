@@ -12,11 +12,11 @@ pub const max_take_over_size = 16 << 20
 pub fn Schema.take_over(self, bytes: [u8]) -> Message fails Refusal {
   if bytes.size > max_take_over_size { fail Refusal.too_long }
 
-  var block = List<u8>(), records = List<PlacedRecord>(), kinds = Set<u32>(), at = 0
+  var block = List<u8>(), records = List<PlacedRecord>(), indexes = Map<u32, Size>(), at = 0
   loop {
     header = read_header(bytes, at)
     if at == 0 and header.kind != @root.kind { fail Refusal.wrong_root(header.kind) }
-    if not kinds.add(header.kind) { fail Refusal.repeated(header.kind) }
+    if indexes.put(header.kind, records.size) is not none { fail Refusal.repeated(header.kind) }
 
     layout = @layout_or_empty(header.kind)
     size = layout.size_to_keep(bytes[at..at + header.size])
@@ -33,7 +33,7 @@ pub fn Schema.take_over(self, bytes: [u8]) -> Message fails Refusal {
     at = header.next
   }
 
-  Message { block, records }
+  Message { block, records, taken_indexes: indexes }
 }
 
 // A kind that the schema lacks gets a layout with no fields, so all of its body is unknown bytes.

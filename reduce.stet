@@ -47,6 +47,7 @@ pub fn Message.reduce_for(self, description: [u8]) -> Reduction fails Refusal {
   claim terminates
 
   @check_offer(description)
+  offsets = if @is_large() { @offsets_in(description) } else { none }
 
   var block = List<u8>(), last_at = 0, losses = List<Loss>(), is_possible = true
   for index, record in @records {
@@ -59,7 +60,14 @@ pub fn Message.reduce_for(self, description: [u8]) -> Reduction fails Refusal {
       @is_reduced_to(block, description, index) and is_last_record(block, last_at)
     }
 
-    known_at = find_record(description, record.layout.kind) else {
+    kind = record.layout.kind
+    found: Size? = if offsets is some(by_kind) {
+      by_kind.get(kind)
+    } else {
+      find_record(description, kind)
+    }
+
+    known_at = found else {
       losses.push(record.loss(none))
       if record.need == :required { is_possible = false }
       proof drop_a_record(self, description, block, index)
@@ -67,9 +75,9 @@ pub fn Message.reduce_for(self, description: [u8]) -> Reduction fails Refusal {
     }
 
     end = record.reduced_size(description.load_le32(known_at))
-    proof room_is_found(description, record.layout.kind, known_at)
+    proof room_is_found(description, kind, known_at)
     @list_fields_lost(edit losses, record, end)
-    proof cutting_loses_the_same(self, record, room_for(description, record.layout.kind))
+    proof cutting_loses_the_same(self, record, room_for(description, kind))
 
     spec before = block
     at = block.size

@@ -175,6 +175,18 @@ spec fn Message.accepts_slot(self, offer: [u8], at: Int) -> Bool {
 fn Message.check_offer(self, offer: [u8]) fails Refusal {
   claim succeeds == @accepts_offer(offer)
 
+  if @is_large() {
+    @check_slots(offer, is_large: true)
+  } else {
+    @check_slots(offer, is_large: false)
+  }
+}
+
+// This is inline so that a small message's loop has nothing of a large one's in it.
+inline fn Message.check_slots(self, offer: [u8], is_large: Bool) fails Refusal {
+  claim succeeds == @accepts_offer(offer)
+
+  first_repeat = if is_large { @find_repeat(offer) } else { none }
   var at = 0, seen = SeenKinds {}
   loop {
     invariant at == 0 or kind_at(offer, 0) == @records[0].layout.kind
@@ -196,7 +208,9 @@ fn Message.check_offer(self, offer: [u8]) fails Refusal {
     if at == 0 and header.kind != @records[0].layout.kind { fail Refusal.wrong_root(header.kind) }
 
     if @record_of(header.kind) is not none {
-      if seen.is_repeat(offer, at, header.kind) { fail Refusal.repeated(header.kind) }
+      is_repeat = if is_large { first_repeat == at } else { seen.is_repeat(offer, at, header.kind) }
+
+      if is_repeat { fail Refusal.repeated(header.kind) }
     } else if header.is_required {
       fail Refusal.unknown_required(header.kind)
     }
@@ -211,6 +225,8 @@ fn Message.check_required(self, offer: [u8]) fails Refusal {
   proved require @accepts_offer(offer)
   claim succeeds == @has_room_for_required(offer)
 
+  if @is_large() { return @check_many_required(offer) }
+
   // An extension that wasn't offered is reported ahead of any that's short of room.
   var first_short: u32? = none
   for index, record in @records {
@@ -218,15 +234,26 @@ fn Message.check_required(self, offer: [u8]) fails Refusal {
       if @records[i].need == :required { @has_room_for(@records[i], offer, offer.size) }
     }
 
-    if record.at == 0 or record.need == :optional { continue }
+    if not record.is_required_extension() { continue }
     kind = record.layout.kind
     at = find_record(offer, kind) else fail Refusal.not_offered(kind)
-    end = record.whole_fields_within(offer.load_le32(at))
-    proof fits_if_rest_is_zeros(self, record, size_at(offer, at))
-    if first_short is none and not is_zeros(@bytes_of(record)[end..]) { first_short = kind }
+    if first_short is none and not @is_whole_within(record, offer.load_le32(at)) {
+      first_short = kind
+    }
   }
 
   if first_short is some(kind) { fail Refusal.no_room(kind) }
+}
+
+fn PlacedRecord.is_required_extension(self) -> Bool { @at > 0 and @need == :required }
+
+// Whether a reply that has `room` bytes for a record leaves out nothing that's set in it.
+fn Message.is_whole_within(self, record: PlacedRecord, room: RecordSize) -> Bool {
+  proved require @records.has(record)
+  claim result == @fits(record, room)
+
+  proof fits_if_rest_is_zeros(self, record, room)
+  is_zeros(@bytes_of(record)[record.whole_fields_within(room)..])
 }
 
 // Copies the fields of `answer` that wholly fit in `slot`, and sets the slot's size to their end.

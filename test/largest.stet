@@ -36,6 +36,15 @@ fn reduce(bytes: [u8], description: [u8]) -> Text {
   }
 }
 
+fn reply(bytes: [u8], take space: List<u8>) -> Text {
+  "{wrapper.take_over(bytes).reply_into(edit space)}"
+}
+
+fn with_kind(take bytes: List<u8>, index: Size, kind: Int) -> List<u8> {
+  bytes.store_le32(16 * index + 4, u32(kind))
+  bytes
+}
+
 fn main() {
   optional = largest_block(flags: 0)
   check("reduce for a blank", 10s, "1048575 losses", () => reduce(optional, wrapper.blank()))
@@ -48,4 +57,26 @@ fn main() {
     () => reduce(longer, wrapper.blank()),
   )
   check("read that", 10s, "1048575 skipped", () => "{wrapper.read(longer).skipped().size} skipped")
+
+  required = largest_block(flags: 1)
+  check("reduce for as long a description", 30s, "16777216 bytes", () => reduce(required, optional))
+  check("reply into as long an offer", 30s, "whole", () => reply(required, optional))
+
+  // These are at the edges of the batches that a reply is checked in.
+  for index in [131_071, 131_072, record_count - 1] {
+    kind = 64 * index
+    missing = with_kind(copy optional, index, 2)
+    reason = "record kind {kind} is required but wasn't offered"
+    check("refuse an offer that lacks a kind", 30s, reason, () => reply(required, missing))
+
+    // The repeat that comes first in the offer is named, and not the one that's first in the
+    // answer.
+    repeats = with_kind(with_kind(with_kind(copy optional, 2, kind), 3, kind), 4, 64)
+    check(
+      "refuse an offer with repeats",
+      30s,
+      "record kind {kind} appears twice",
+      () => reply(required, repeats),
+    )
+  }
 }
