@@ -5,11 +5,15 @@
 part of paramblock
 
 // The two sides are in the same call, and where both have a kind, one has a later version of the
-// other's layout, or the same one.
+// other's layout, or the same one. If the message has unknown bytes, they don't end inside one of
+// the receiver's fields.
 spec fn Schema.agrees_with(self, message: Message) -> Bool {
   @root.kind == message.records[0].layout.kind and every record in message.records {
     if @layout_of(record.layout.kind) is some(layout) {
-      layout.begins_with(record.layout) or record.layout.begins_with(layout)
+      (layout.begins_with(record.layout) or record.layout.begins_with(layout))
+        and if record.layout.size < record.size < layout.size {
+          layout.whole_fields_within(record.size) == record.size
+        }
     }
   }
 }
@@ -26,7 +30,8 @@ internal fn send(request: Message, receiver: Schema) fails Refusal {
 
 spec fn Schema.can_take(self, request: Message, record: PlacedRecord) -> Bool {
   layout = @layout_of(record.layout.kind) else return record.need == :optional
-  request.fits(record, layout.size)
+  request.known_fields_fit(record, layout.size)
+    and not request.sets_unknown_from(record, layout.size)
 }
 
 // If a request is accepted, a field reads as it was set. So a receiver that's too old for the field
@@ -102,11 +107,15 @@ spec fn Message.is_named_in<T: Value>(self, losses: [Loss], field: Field<T>) -> 
 }
 
 // A caller that offers its blank block can read the reply, unless that requires an extension that
-// the caller lacks, or one that sets a field that the caller lacks.
+// the caller lacks, or one that sets a field that the caller lacks. Unknown bytes count as one
+// field.
 internal fn ask(caller: Schema, answer: Message) fails Refusal {
   claim if caller.agrees_with(answer) {
     succeeds == every record in answer.records {
-      record.need == :optional or record.at == 0 or caller.can_take(answer, record)
+      record.need == :optional
+        or record.at == 0
+        or (caller.layout_of(record.layout.kind) is some(layout)
+          and answer.fits(record, layout.size))
     }
   }
 

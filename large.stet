@@ -13,6 +13,11 @@ fn Message.is_large(self) -> Bool { @taken_indexes.size > 64 }
 
 // Does the work of `index_of` for a large message.
 fn Message.look_up(self, kind: u32) -> Size? {
+  claim (result is not none) == @records.any(record => record.layout.kind == kind)
+  claim if result is some(index) {
+    index < @records.size and @records[index].layout.kind == kind
+  }
+
   hint.no_inline()
   if @taken_indexes.get(kind) is some(index) { return index }
   for index in @taken_indexes.size..@records.size {
@@ -32,13 +37,55 @@ type Marks { words: [u64; batch_words] = [0; batch_words] }
 
 fn Marks.has(self, index: BatchIndex) -> Bool { ((@words[index / 64] >> (index % 64)) & 1) == 1 }
 
-fn Marks.add(edit self, index: BatchIndex) { @words[index / 64] |= u64(1) << (index % 64) }
+fn Marks.add(edit self, index: BatchIndex) {
+  claim every other: BatchIndex { @has(other) == (other == index or (old self).has(other)) }
+
+  @words[index / 64] |= u64(1) << (index % 64)
+}
+
+// Whether a walk that checks nothing finds a header at `at`.
+spec fn is_reached(offer: [u8], at: Int) -> Bool {
+  0 <= at <= offer.size - 16 and is_record(offer, at)
+}
+
+// Whether the offer has this kind before byte `done`.
+spec fn has_kind_before(offer: [u8], kind: Int, done: Int) -> Bool {
+  any at in 0..done { is_reached(offer, at) and kind_at(offer, at) == kind }
+}
+
+// Whether the record at `at` repeats the kind of one of the message's records `first..end`.
+spec fn Message.is_repeated_at(self, offer: [u8], at: Int, first: Int, end: Int) -> Bool {
+  is_reached(offer, at)
+    and @index_of(u32(kind_at(offer, at))) is some(index)
+    and first <= index < end
+    and not is_first_of_its_kind(offer, at)
+}
 
 // Marks those records of the batch from `first` that the offer has. If one of them comes twice, it
 // stops there and returns that offset. The offer needn't have been checked.
 fn Message.mark_offered(self, offer: [u8], first: Size, edit marks: Marks) -> Size? {
+  proved require every index: BatchIndex { not marks.has(index) }
+  spec end = min(first + batch_size, @records.size)
+  claim if result is some(found) { @is_repeated_at(offer, found, first, end) }
+  claim every other: Int {
+    if @is_repeated_at(offer, other, first, end) { result is some(found) and found <= other }
+  }
+
+  claim if result is none {
+    every i in first..end {
+      marks.has(i - first) == has_kind_before(offer, @records[i].layout.kind, offer.size)
+    }
+  }
+
   var at = 0
   while at <= offer.size - header_size {
+    invariant is_record(offer, at)
+    invariant every earlier in 0..at { not @is_repeated_at(offer, earlier, first, end) }
+    invariant every i in first..end {
+      marks.has(i - first) == has_kind_before(offer, @records[i].layout.kind, at)
+    }
+
+    proof follow_link(offer, at)
     if @index_of(offer.load_le32(at + kind_offset)) is some(index)
         and first <= index < first + batch_size {
       if marks.has(index - first) { return at }
@@ -55,9 +102,19 @@ fn Message.mark_offered(self, offer: [u8], first: Size, edit marks: Marks) -> Si
 
 // Returns the offset of the offer's first record that repeats one of the message's kinds.
 fn Message.find_repeat(self, offer: [u8]) -> Size? {
+  claim if result is some(found) { @is_repeated_at(offer, found, 0, @records.size) }
+  claim every other: Int {
+    if @is_repeated_at(offer, other, 0, @records.size) { result is some(found) and found <= other }
+  }
+
   hint.no_inline()
   var earliest: Size? = none
   for first in 0..@records.size by batch_size {
+    invariant if earliest is some(found) { @is_repeated_at(offer, found, 0, @records.size) }
+    invariant every other: Int {
+      if @is_repeated_at(offer, other, 0, first) { earliest is some(found) and found <= other }
+    }
+
     var marks = Marks {}
     at = @mark_offered(offer, first, edit marks) else continue
     earliest = min(at, earliest else at)
@@ -68,11 +125,18 @@ fn Message.find_repeat(self, offer: [u8]) -> Size? {
 
 // Does the work of `check_required` for a large message.
 fn Message.check_many_required(self, offer: [u8]) fails Refusal {
+  proved require @accepts_offer(offer)
+  claim succeeds == @has_room_for_required(offer)
+
   hint.no_inline()
   for first in 0..@records.size by batch_size {
+    invariant @are_required_offered(offer, first)
+
     var marks = Marks {}
     _ = @mark_offered(offer, first, edit marks)
     for index in first..min(first + batch_size, @records.size) {
+      invariant @are_required_offered(offer, index)
+
       if @records[index].is_required_extension() and not marks.has(index - first) {
         fail Refusal.not_offered(@records[index].layout.kind)
       }
@@ -82,10 +146,35 @@ fn Message.check_many_required(self, offer: [u8]) fails Refusal {
   if @find_short_of_room(offer) is some(index) { fail Refusal.no_room(@records[index].layout.kind) }
 }
 
+// Whether the offer has each required extension among the message's first `count` records.
+spec fn Message.are_required_offered(self, offer: [u8], count: Int) -> Bool {
+  every i, record in @records {
+    if i < count and record.is_required_extension() { has_kind(offer, record.layout.kind) }
+  }
+}
+
+// Whether the offer has a required extension at `at`, with no room for something that's set in it.
+spec fn Message.is_short_at(self, offer: [u8], at: Int) -> Bool {
+  is_record(offer, at)
+    and @record_of(u32(kind_at(offer, at))) is some(record)
+    and record.is_required_extension()
+    and not @fits(record, size_at(offer, at))
+}
+
 // Returns the index of the first required extension that's offered too little room.
 fn Message.find_short_of_room(self, offer: [u8]) -> Size? {
+  proved require @accepts_offer(offer)
+  claim (result is not none) == any at in 0..offer.size { @is_short_at(offer, at) }
+  claim if result is some(index) { index < @records.size }
+
   var earliest: Size? = none, at = 0
   loop {
+    invariant is_record(offer, at)
+    invariant (earliest is not none) == any earlier in 0..at { @is_short_at(offer, earlier) }
+    invariant if earliest is some(index) { index < @records.size }
+    decreases offer.size - at
+
+    proof follow_link(offer, at)
     if @index_of(offer.load_le32(at + kind_offset)) is some(index) {
       record = @records[index]
       if record.is_required_extension() and not @is_whole_within(record, offer.load_le32(at)) {
@@ -100,13 +189,34 @@ fn Message.find_short_of_room(self, offer: [u8]) -> Size? {
 
 // Returns where a description that has been checked has each of the message's kinds.
 fn Message.offsets_in(self, description: [u8]) -> Map<u32, Size> {
+  proved require @accepts_offer(description)
+  claim every record in @records {
+    result.has(record.layout.kind) == has_kind(description, record.layout.kind)
+  }
+
+  claim are_offsets_in(description, result)
+
   hint.no_inline()
   var offsets = Map<u32, Size>(), at = 0
   loop {
+    invariant is_record(description, at) and are_offsets_in(description, offsets)
+    invariant every earlier in 0..at {
+      if @answers(description, earlier) { offsets.has(u32(kind_at(description, earlier))) }
+    }
+
+    decreases description.size - at
+
+    proof follow_link(description, at)
     kind = description.load_le32(at + kind_offset)
     if @index_of(kind) is not none { offsets[kind] = at }
 
     at = description.load_le32(at + link_offset)
     if at == 0 { return offsets }
+  }
+}
+
+spec fn are_offsets_in(block: [u8], offsets: Map<u32, Size>) -> Bool {
+  every kind: u32 {
+    if offsets.get(kind) is some(at) { is_record(block, at) and kind_at(block, at) == kind }
   }
 }

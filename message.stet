@@ -125,6 +125,7 @@ pub fn Message.has_extension(self, layout: Layout) -> Bool {
 // The message has to have the field's record, in a version that has the field.
 pub fn Message.has<T: Value>(self, field: Field<T>) -> Bool {
   claim @has_field(field) and result == @is_long_enough_for(field)
+  claim never panics except [no_such_record, record_is_too_old, from_another_layout]
   claim never allocates
 
   field.offset + T.width <= @records[@index_for(field)].size
@@ -141,6 +142,7 @@ pub fn Message.get<T: Value + Plain>(self, field: Field<T>) -> T {
     identical(result, field.default)
   }
 
+  claim never panics except [no_such_record, record_is_too_old, from_another_layout]
   claim never allocates
 
   record = @records[@index_for(field)]
@@ -188,14 +190,28 @@ pub fn Message.set<T: Value>(edit self, field: Field<T>, value: T) {
   claim never allocates
 
   index = @index_for(field)
-  at = @records[index].at
-  end = field.offset + T.width
-  if end > @records[index].size {
-    @records[index].size = end
-    @block.store_le32(at, u32(end))
+  @grow(index, field.offset + T.width)
+
+  start = @records[index].at + field.offset
+  field.store(value, edit @block[start..start + T.width])
+}
+
+// Makes a record reach `end`, where one of its fields ends, if it doesn't already.
+fn Message.grow(edit self, index: Size, end: Int) {
+  proved require index < @records.size,
+    any placed in @records[index].layout.fields { placed.end == end }
+  spec before = (old @records)[index]
+  claim @records.size == old @records.size and every i, record in @records {
+    record.is_grown_from((old @records)[i], before.layout.kind, end)
   }
 
-  field.store(value, edit @block[at + field.offset..at + end])
+  claim @block.size == old @block.size and every i in 0..@block.size {
+    @block[i] == (old @block)[i] or (before.size < end and before.at <= i < before.at + 4)
+  }
+
+  if end <= @records[index].size { return }
+  @records[index].size = end
+  @block.store_le32(@records[index].at, u32(end))
 }
 
 // The record is as it was, except that one of this kind now reaches `end`.
@@ -208,6 +224,14 @@ spec fn PlacedRecord.is_grown_from(self, before: PlacedRecord, kind: u32, end: I
 
 // Returns the index of a handle's record, and panics unless that record's layout has the field.
 fn Message.index_for<T: Value>(self, field: Field<T>) -> Size {
+  claim @index_of(field.kind) == result and @has_field(field)
+  claim never panics except [no_such_record, record_is_too_old, from_another_layout]
+  claim if @has_field(field) {
+    no_such_record never called
+      and record_is_too_old never called
+      and from_another_layout never called
+  }
+
   index = @index_of(field.kind) else no_such_record()
   layout = @records[index].layout
   if layout.is_too_old_for(field) { record_is_too_old() }
@@ -251,6 +275,8 @@ pub fn Message.bytes(self) -> [u8] {
   claim every at: Int {
     is_record(result, at) == any record in @records { record.at == at }
   }
+
+  claim never allocates
 
   proof message_is_a_chain(self)
   @block
@@ -328,7 +354,8 @@ pub fn Schema.blank(self) -> List<u8> {
     }
 
     invariant every record in message.records {
-      every i in record.at + 16..record.end() { message.block[i] == 0 }
+      record.size == record.layout.size
+        and every i in record.at + 16..record.end() { message.block[i] == 0 }
     }
 
     message.add(layout, :optional)

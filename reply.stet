@@ -196,7 +196,7 @@ inline fn Message.check_slots(self, offer: [u8], is_large: Bool) fails Refusal {
 
     invariant every earlier in 0..at {
       if is_record(offer, earlier) and @record_of(u32(kind_at(offer, earlier))) is not none {
-        seen.may_have(kind_at(offer, earlier))
+        is_large or seen.may_have(kind_at(offer, earlier))
       }
     }
 

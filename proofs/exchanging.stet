@@ -14,7 +14,7 @@ proof fn record_is_accepted(receiver: Schema, request: Message, record: PlacedRe
 
   message_is_a_chain(request)
   if receiver.layout_of(record.layout.kind) is some(layout) {
-    fits_if_rest_is_zeros(request, record, layout.size)
+    known_fit_if_rest_is_zeros(request, record, layout.size)
     if layout.begins_with(record.layout) { versions_share_ends(record.layout, layout) }
   }
 }
@@ -37,7 +37,7 @@ proof fn request_is_accepted(receiver: Schema, request: Message) {
 
 // The receiver's view of a record has the first `size` bytes of the sender's, after the header.
 spec fn Record.is_cut_from(self, message: Message, sent: PlacedRecord) -> Bool {
-  @bytes.size <= sent.layout.size
+  @bytes.size <= sent.size
     and every i in 16..@bytes.size { message.block.get(sent.at + i) == @bytes[i] }
 }
 
@@ -50,7 +50,7 @@ proof fn view_of_request(request: Message, receiver: Schema, view: Record) {
   require receiver.layout_of(view.kind) == view.layout
   claim request.record_of(view.kind) is some(sent)
     and view.is_cut_from(request, sent)
-    and view.bytes.size == sent.layout.size
+    and view.bytes.size == sent.size
   claim every i in view.layout.size..view.bytes.size { view.bytes[i] == 0 }
 
   message_is_a_chain(request)
@@ -93,7 +93,8 @@ spec fn Schema.has_cut_to_size(self, message: Message, block: [u8], at: Int) -> 
   any record in message.records {
     kind_at(block, at) == record.layout.kind
       and @layout_of(record.layout.kind) is some(layout)
-      and size_at(block, at) == record.layout.whole_fields_within(layout.size)
+      and (size_at(block, at) == record.whole_fields_within(layout.size)
+        or size_at(block, at) == record.reduced_size(layout.size))
   }
 }
 
@@ -110,8 +111,10 @@ proof fn cut_records_are_accepted(receiver: Schema, message: Message, block: [u8
 
   prove every record in message.records {
     if receiver.layout_of(record.layout.kind) is some(layout) {
-      size = record.layout.whole_fields_within(layout.size)
-      layout.whole_fields_within(size) == size
+      replied = record.whole_fields_within(layout.size)
+      reduced = record.reduced_size(layout.size)
+      layout.whole_fields_within(replied) == replied
+        and layout.whole_fields_within(reduced) == reduced
     }
   }
 }
@@ -133,12 +136,12 @@ proof fn reduced_is_accepted(receiver: Schema, request: Message, description: [u
   if receiver.agrees_with(request) { cut_records_are_accepted(receiver, request, block) }
 }
 
-// The view has just those of the sender's fields that fit in `room`.
+// The view has all of the sender's fields that fit in `room`.
 spec fn Record.is_cut_to(self, message: Message, room: Int) -> Bool {
   message.record_of(@kind) is some(sent)
     and @is_cut_from(message, sent)
     and 16 <= room <= u32.max_value()
-    and @bytes.size == sent.layout.whole_fields_within(room)
+    and @bytes.size >= sent.whole_fields_within(room)
 }
 
 proof fn view_of_reduced(request: Message, description: [u8], block: [u8], view: Record) {

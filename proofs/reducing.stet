@@ -9,10 +9,29 @@ proof fn room_is_found(description: [u8], kind: Int, at: Int) {
 }
 
 proof fn cutting_loses_the_same(message: Message, record: PlacedRecord, room: Int) {
-  require 16 <= room <= u32.max_value()
-  claim every count in 0..=record.layout.fields.size {
-    message.fields_lost(record, record.reduced_size(room), count)
-      == message.fields_lost(record, room, count)
+  require message.records.has(record), 16 <= room <= u32.max_value()
+  claim message.lost_by_cutting(record, record.reduced_size(room))
+    == message.lost_by_cutting(record, room)
+
+  cutting_loses_the_same_fields(message, record, room, record.layout.fields.size)
+  prove message.sets_unknown_from(record, record.reduced_size(room))
+    == message.sets_unknown_from(record, room)
+}
+
+proof fn cutting_loses_the_same_fields(
+  message: Message,
+  record: PlacedRecord,
+  room: Int,
+  count: Int,
+) {
+  require record.has_whole_fields(), record.has_clear_room_in(message.block)
+  require 16 <= room <= u32.max_value(), 0 <= count <= record.layout.fields.size
+  decreases count
+  claim message.fields_lost(record, record.reduced_size(room), count)
+    == message.fields_lost(record, room, count)
+
+  if count > 0 {
+    cutting_loses_the_same_fields(message, record, room, count - 1)
   }
 }
 
