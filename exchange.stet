@@ -59,6 +59,62 @@ internal fn is_read_as_set<T: Value + Plain>(
   )
 }
 
+// Where two schemas both have a kind, one has a later version of the other's layout, or the same
+// one.
+spec fn Schema.shares_versions_with(self, other: Schema) -> Bool {
+  every kind: u32 {
+    if @layout_of(kind) is some(ours) and other.layout_of(kind) is some(theirs) {
+      ours.begins_with(theirs) or theirs.begins_with(ours)
+    }
+  }
+}
+
+// The next receiver accepts a block that's passed on just when it would accept the original.
+internal fn is_accepted_alike(bytes: [u8], wrapper: Schema, receiver: Schema) -> ProofOnly<Bool>
+    fails Refusal {
+  claim if succeeds and receiver.shares_versions_with(wrapper) { result }
+
+  passed = wrapper.take_over(bytes)
+  was_accepted = can_read(receiver, bytes)
+  is_accepted = can_read(receiver, passed.bytes())
+
+  proof passed_is_accepted_alike(bytes, wrapper, passed, receiver)
+  proof_only(is_accepted == was_accepted)
+}
+
+fn can_read(receiver: Schema, bytes: [u8]) -> Bool {
+  _ = receiver.read(bytes) catch _ { return false }
+  true
+}
+
+// It then finds the same records, and each has the same fields with the same values.
+internal fn is_read_alike<T: Value + Plain>(
+  bytes: [u8],
+  wrapper: Schema,
+  receiver: Schema,
+  layout: Layout,
+  field: Field<T>,
+) -> ProofOnly<Bool> fails Refusal {
+  require layout.kind == field.kind
+  claim if succeeds and receiver.shares_versions_with(wrapper) { result }
+
+  passed = wrapper.take_over(bytes)
+  original = receiver.read(bytes)
+  block = receiver.read(passed.bytes())
+  found_before = original.extension(layout)
+  found_after = block.extension(layout)
+
+  proof kinds_are_passed(bytes, wrapper, passed, layout.kind)
+  before = found_before else return proof_only(found_after is none)
+  after = found_after else return proof_only(false)
+  is_held_alike = after.has(field) == before.has(field)
+  sent = before.get(field)
+  seen = after.get(field)
+
+  proof field_is_passed(bytes, wrapper, passed, receiver, before, after, field)
+  proof_only(if before.layout.has_field(field) { is_held_alike and identical(seen, sent) })
+}
+
 // A receiver accepts a request that was reduced for its blank block.
 internal fn send_reduced(request: Message, receiver: Schema) fails Refusal {
   claim if receiver.agrees_with(request) { succeeds }

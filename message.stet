@@ -126,6 +126,12 @@ pub fn Message.has_extension(self, layout: Layout) -> Bool {
 pub fn Message.has<T: Value>(self, field: Field<T>) -> Bool {
   claim @has_field(field) and result == @is_long_enough_for(field)
   claim never panics except [no_such_record, record_is_too_old, from_another_layout]
+  claim if @has_field(field) {
+    no_such_record never called
+      and record_is_too_old never called
+      and from_another_layout never called
+  }
+
   claim never allocates
 
   field.offset + T.width <= @records[@index_for(field)].size
@@ -143,6 +149,12 @@ pub fn Message.get<T: Value + Plain>(self, field: Field<T>) -> T {
   }
 
   claim never panics except [no_such_record, record_is_too_old, from_another_layout]
+  claim if @has_field(field) {
+    no_such_record never called
+      and record_is_too_old never called
+      and from_another_layout never called
+  }
+
   claim never allocates
 
   record = @records[@index_for(field)]

@@ -3,4 +3,4 @@
 pub module
 
 part format, values, layout, chain, reading, message, passing, reply, reduce, large, exchange
-part proofs/fields, proofs/replying, proofs/reducing, proofs/exchanging
+part proofs/fields, proofs/replying, proofs/reducing, proofs/exchanging, proofs/passing_on

@@ -56,6 +56,7 @@ fn fits_later_versions<T: Value>(layout: Layout, name: Str, more: [FieldSpec]) -
 pub data Call {
   message: Message,
   schema: Schema,
+  wrapper: Schema,
   offer: List<u8>,
   layout: Layout,
   name: Text,
@@ -73,6 +74,7 @@ fn use_with<T: Value + Plain>(call: Call, record: Record, field: Field<T>) {
   _ = fits_later_versions<T>(call.layout, call.name, call.more)
   _ = paramblock.is_read_as_set(edit message, call.schema, call.layout, field, value)
   _ = paramblock.is_read_or_listed(edit message, call.schema, call.layout, field, value)
+  _ = paramblock.is_read_alike(call.offer, call.wrapper, call.schema, call.layout, field)
 
   var space = copy call.offer
   _ = paramblock.is_answered_as_set(
