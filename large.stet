@@ -79,7 +79,6 @@ fn Message.mark_offered(self, offer: [u8], first: Size, edit marks: Marks) -> Si
 
   var at = 0
   while at <= offer.size - header_size {
-    invariant is_record(offer, at)
     invariant every earlier in 0..at { not @is_repeated_at(offer, earlier, first, end) }
     invariant every i in first..end {
       marks.has(i - first) == has_kind_before(offer, @records[i].layout.kind, at)
@@ -110,7 +109,7 @@ fn Message.find_repeat(self, offer: [u8]) -> Size? {
   hint.no_inline()
   var earliest: Size? = none
   for first in 0..@records.size by batch_size {
-    invariant if earliest is some(found) { @is_repeated_at(offer, found, 0, @records.size) }
+    // A later batch may have an earlier repeat, so every batch has to be searched.
     invariant every other: Int {
       if @is_repeated_at(offer, other, 0, first) { earliest is some(found) and found <= other }
     }

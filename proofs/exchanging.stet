@@ -70,6 +70,9 @@ proof fn view_has_value<T: Value + Plain>(
 
   claim message.record_of(field.kind) is some(sent) and end <= sent.layout.size
   claim if end <= view.bytes.size { field.holds(view.bytes[field.offset..end], value) }
+  claim if end <= view.bytes.size {
+    identical(T.decode(view.bytes[field.offset..end], field.default), value)
+  }
 }
 
 proof fn room_is_layout_size(schema: Schema, description: [u8], kind: u32) {

@@ -20,9 +20,6 @@ proof fn take_the_first(schema: Schema, block: [u8], message: Message) {
   require message.records[0].layout == schema.root,
     message.is_copy_of(message.records[0], block, 0, schema)
   claim message.has_taken_before(block, schema, next_or_end(block, 0))
-
-  follow_link(block, 0)
-  prove message.has_order_of(block, next_or_end(block, 0))
 }
 
 proof fn repeat_was_taken(schema: Schema, block: [u8], message: Message, at: Int) {
@@ -42,11 +39,6 @@ proof fn take_a_record(schema: Schema, block: [u8], before: Message, after: Mess
   claim after.has_taken_before(block, schema, done)
 
   follow_link(block, at)
-  prove every earlier in 0..at {
-    if is_record(block, earlier) {
-      any record in before.records { before.is_copy_of(record, block, earlier, schema) }
-    }
-  }
 
   prove every earlier in 0..at, record in before.records {
     if before.is_copy_of(record, block, earlier, schema) {
@@ -55,7 +47,6 @@ proof fn take_a_record(schema: Schema, block: [u8], before: Message, after: Mess
   }
 
   prove every record in before.records { has_kind_before(block, record.layout.kind, at) }
-  prove every record in after.records { has_kind_before(block, record.layout.kind, done) }
   prove before.has_order_of(block, at)
   prove after.has_order_of(block, done)
 }
@@ -80,8 +71,6 @@ spec fn Layout.size_in(self, message: Message) -> Int {
 
 proof fn kinds_are_within_total(schema: Schema, message: Message) {
   claim schema.size_of_kinds_in(message) <= schema.total_size()
-
-  sum_le(schema.extensions, layout => layout.size_in(message), layout => layout.size)
 }
 
 proof fn count_a_kind(schema: Schema, before: Message, after: Message) {
@@ -92,7 +81,6 @@ proof fn count_a_kind(schema: Schema, before: Message, after: Message) {
 
   claim schema.size_of_kinds_in(after) >= schema.size_of_kinds_in(before) + added.layout.size - 16
 
-  prove before.index_of(added.layout.kind) is none
   prove every layout in schema.extensions {
     layout.kind == added.layout.kind or layout.size_in(after) == layout.size_in(before)
   }
@@ -104,17 +92,7 @@ proof fn count_a_kind(schema: Schema, before: Message, after: Message) {
       layout => layout.size_in(after),
       layout => layout.size_in(before),
     )
-  } else {
-    sum_same(schema.extensions, layout => layout.size_in(after), layout => layout.size_in(before))
   }
-}
-
-// Cutting a size back to the start of one of the wrapper's fields leaves the receiver's as they
-// were.
-proof fn cutting_keeps_whole_fields(ours: Layout, theirs: Layout, size: Int) {
-  require ours.begins_with(theirs) or theirs.begins_with(ours), 16 <= size < ours.size
-  claim theirs.whole_fields_within(ours.whole_fields_within(size))
-    == theirs.whole_fields_within(size)
 }
 
 proof fn copy_has_the_same_fields(block: [u8], at: Int, wrapper: Schema, receiver: Schema) {
@@ -125,13 +103,6 @@ proof fn copy_has_the_same_fields(block: [u8], at: Int, wrapper: Schema, receive
     and if receiver.layout_of(u32(kind_at(block, at))) is some(layout) {
       layout.whole_fields_within(kept) == layout.whole_fields_within(size_at(block, at))
     }
-
-  kind = u32(kind_at(block, at))
-  if wrapper.layout_of(kind) is some(ours)
-      and receiver.layout_of(kind) is some(theirs)
-      and size_at(block, at) < ours.size {
-    cutting_keeps_whole_fields(ours, theirs, size_at(block, at))
-  }
 }
 
 proof fn copy_has_the_same_zeros(
@@ -144,11 +115,6 @@ proof fn copy_has_the_same_zeros(
   require message.has_body_of(record, block, at), first >= 16
   claim (every i in record.at + first..record.at + record.size { message.block[i] == 0 })
     == every i in at + first..at + record.size { block[i] == 0 }
-
-  prove every i in at + 16..at + record.size { block[i] == message.block[i - at + record.at] }
-  prove every i in record.at + 16..record.at + record.size {
-    message.block[i] == block[i - record.at + at]
-  }
 }
 
 proof fn copy_is_accepted_alike(
@@ -192,7 +158,6 @@ proof fn passed_is_accepted_alike(block: [u8], wrapper: Schema, passed: Message,
         receiver.accepts_record(passed.block, record.at) == receiver.accepts_record(block, at)
       }
     } by {
-      same_kind_is_a_copy(block, at, wrapper, passed, record)
       copy_is_accepted_alike(block, at, wrapper, passed, record, receiver)
     }
   }

@@ -14,8 +14,6 @@ proof fn cutting_loses_the_same(message: Message, record: PlacedRecord, room: In
     == message.lost_by_cutting(record, room)
 
   cutting_loses_the_same_fields(message, record, room, record.layout.fields.size)
-  prove message.sets_unknown_from(record, record.reduced_size(room))
-    == message.sets_unknown_from(record, room)
 }
 
 proof fn cutting_loses_the_same_fields(
