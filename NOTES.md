@@ -31,7 +31,7 @@
 - A reduction may drop a field that's set in a required extension, since the sender sees that before sending. The loss is listed and marked as required.
 - Dropping a field that has its default isn't a loss. Dropping an extension always is, since its presence may be the request.
 - A receiver's description is checked as an offer is, so one that marks an extension required refuses a request without it.
-- Taking over has the refusals of reading, in the same order, except that it takes unknown required extensions and nonzero unknown bytes. A block of over 16 MiB is refused ahead of them all.
+- Taking over has the refusals of reading, in the same order, except that it takes unknown required extensions and nonzero unknown bytes. A block of over 16 MiB is refused as too long, ahead of them all. With a schema of nearly 4 GiB, a block is also too long if the room for its fields would put a record beyond any link.
 - Taking over cuts a size that ends inside a known field back to that field's start, and clears the first record's required bit.
 - A record that's shorter than the schema's layout is followed by zeros up to the layout's size, so that it can grow without allocating. So a block may be sent on longer than it came, and a second wrapper's 16 MiB counts those zeros.
 - Setting a field that a record doesn't hold grows the record to that field's end, even if the value is the default. Nothing else grows a record.

@@ -48,8 +48,54 @@ demo/main.stet goes on to extensions, refusals and replies in both directions.
 | Offer space for a reply, or describe a receiver | `schema.blank()`. A reply changes the space's headers, so copy the blank over it before each call |
 | Reply | `message.reply_into(edit space)`. It's refused if a field that's set in one of the message's required extensions doesn't fit |
 | Reduce a request | `message.reduce_for(description)` |
+| Make a message from a block that you received | `schema.take_over(bytes)` |
+| Look at a message | `has_extension(layout)`, `has(field)`, `get(field)` |
 
-A field is a u8, u16, u32, u64, i32, Int, F32 or F64, or an array of those, or a type of your own that's a `Value`. Bad bytes from the other side fail with a `Refusal`. A mistake of your own panics, such as setting a field whose record isn't in the message, or using a handle from another layout of the same kind where this one has a different field, or has that name elsewhere.
+A field is a u8, u16, u32, u64, i32, Int, F32 or F64, or an array of those, or a type of your own that's a `Value`. Bad bytes from the other side fail with a `Refusal`. A mistake of your own panics, such as setting or looking at a field whose record isn't in the message, or using a handle from another layout of the same kind where this one has a different field, or has that name elsewhere.
+
+## Passing a block on
+
+A wrapper sits between a host and a plugin, and may be older than both. It can *take over* a block, which gives it a message with its own copy of the records. That includes their *unknown bytes*: those past the schema's fields, or a record's whole body if the schema lacks its kind.
+
+```stet
+import studio/paramblock { Fit, Layout, Schema, field }
+
+const setup = Layout(1, "setup", [field("sample_rate", u32(48_000))])
+const status = Layout(2, "status", [field("latency", u32(0))])
+const sample_rate = setup.field<u32>("sample_rate")
+const latency = status.field<u32>("latency")
+
+const requests = Schema(setup)
+const answers = Schema(status)
+
+type RateTooHigh {}
+
+// Runs a plugin at twice the host's sample rate. `space` is what the host offered for the reply.
+fn oversample<E>(request: [u8], edit space: [u8], plugin: fn([u8], edit [u8]) fails E) -> Fit {
+  var passed = requests.take_over(request)
+  doubled = passed.get(sample_rate).checked_mul(2) else fail RateTooHigh {}
+  passed.set(sample_rate, doubled)
+
+  // The plugin is offered a copy of the host's own space.
+  var plugin_space = copy space
+  plugin(passed.bytes(), edit plugin_space)
+
+  var answer = answers.take_over(plugin_space)
+  if answer.has(latency) { answer.set(latency, answer.get(latency) / 2) }
+  answer.reply_into(edit space)
+}
+```
+
+**Offer the plugin a copy of the host's own space,** so that the side that knows the fields decides what fits. There are two reasons:
+
+- Unknown bytes can't be split. Offered room may end anywhere, so a reply counts them as one last field, which is set if any of them isn't zero. If the plugin had more room than the host, the wrapper would have to leave them all out.
+- A reply carries the caller's marks. The wrapper can't see which extensions the plugin's answer requires, so only the plugin can refuse a host that has no room for one.
+
+**A side that acts on a request itself must still `read` it.** Taking over accepts unknown settings and unknown required extensions, and leaves the next receiver to refuse them.
+
+A message that was taken over can also be extended or reduced. A description's sizes are the ends of the receiver's fields, so a reduction keeps unknown bytes up to there. If it cuts any that isn't zero, the loss reads "setup (unknown fields)", and its `is_unknown_fields` is true. A record of an unknown kind is named as in "record kind 3".
+
+Taking over allocates, so do it away from the audio thread. It refuses a block of over 16 MiB, or one that has any kind twice.
 
 ## The format
 
@@ -67,31 +113,34 @@ The format is the package's own. A block is one buffer, whose first record is at
 
 ## What's proved
 
-**From one end of a call to the other** (exchange.stet). Two sides *agree* if their first records are of one kind, and wherever both have a kind, one's layout begins with all of the other's fields. Where a field is said to read as it was set, both sides use the same handle.
+**From one end of a call to the other** (exchange.stet). Two sides *agree* if their first records are of one kind, and wherever both have a kind, one's layout begins with all of the other's fields. If a message has unknown bytes, they also mustn't end inside one of the receiver's fields. Where a field is said to read as it was set, both sides use the same handle.
 
 - If a request is accepted, a field that was set in a record that the receiver knows reads as that value. A receiver that's too old for the field accepts only its default.
 - Between sides that agree, a request is refused exactly when it requires an extension that the receiver lacks, or changes a field that the receiver lacks in a record that it knows.
+- If a block is taken over and sent on unchanged, a receiver whose layouts are versions of the wrapper's accepts it exactly when it would accept the original. It finds the same records, and for each field that it knows, `has` and `get` give the same answers.
 - Between sides that agree, the receiver accepts a request that was reduced for its `blank()`. In a record that it knows, a field then either reads as it was set or is named in a loss.
-- Between sides that agree, a caller that offers its `blank()` gets a reply that it can read, unless the answer requires an extension that the caller lacks, or changes a field that the caller lacks in an extension that the answer requires. In those two cases the reply is refused.
+- Between sides that agree, a caller that offers its `blank()` gets a reply that it can read, unless the answer requires an extension that the caller lacks, or changes a field that the caller lacks in an extension that the answer requires. In those two cases the reply is refused. Wherever a reply is concerned, a record's unknown bytes count as one field.
 - Whatever was offered, if the caller accepts a reply, a field that the reply has reads as it was set. So does one that was left out, if the reply is `whole`. An extension that the answer requires is always there, and every field of it reads as it was set.
 
 **Of each call.**
 
 - `followed_by` keeps the earlier fields as they were, so a handle fits every later version. `layout.field` succeeds exactly when a field has that name, and a type of that name and width, and returns that field's handle.
 - A message's bytes are always a well-formed chain of just its records, with their sizes, kinds and flags. A new record has every default, and `add` changes no other record's fields. `blank` has each of the schema's records at its full size, with nothing set.
-- `set` stores its value in one of the record's own fields, and changes no other byte. A value's bytes decode to the same value, and are all zeros only if it's the default. A float that isn't a NaN is read with the exact bits that were sent, and a NaN as a NaN.
+- `set` stores its value in one of the record's own fields, and changes no other byte, except that a record that didn't hold the field grows to its end. The fields between have their defaults. A value's bytes decode to the same value, and are all zeros only if it's the default. A float that isn't a NaN is read with the exact bits that were sent, and a NaN as a NaN.
 - `read` accepts a block exactly when its chain is well formed and begins with the right kind, every unknown extension is optional, and every known record comes once and has only zeros past its last whole, known field.
 - `root` and `extension` return that record's own bytes, and `extension` returns none only if the chain has no such kind. `has` says whether the record holds all of a field. If so, `get` decodes those bytes, and otherwise it returns the default. `skipped` has just the chain's kinds that the schema lacks.
-- A reply changes no byte outside the offered records. Each of the answer's fields that wholly fits is copied, and the rest of the room is left as it was. The reply is a well-formed chain of just the records that were offered and answered. Each keeps its kind and flags, and its size is the end of the last field that fits. It's `whole` exactly when every record was offered, with room for every field that's set.
+- `take_over` accepts a block exactly when it has at most 16 MiB, its chain is well formed and begins with the right kind, no kind comes twice, and no size ends inside a known field that's set. It may also refuse if the block and the schema's layouts come to 4 GiB. The message has just the block's records, with their order, kinds, marks, sizes and contents, except that a size inside a known field is cut back and the first record's flags are 0. Every byte between or after them is zero.
+- A message's `has_extension` says whether its block has that kind, and `has` whether the record holds all of a field. If so, `get` decodes those bytes, and otherwise it returns the default. Neither `has` nor `get` returns for a field that the message's layout lacks.
+- A reply changes no byte outside the offered records. Each field that the answer holds and that wholly fits is copied, and the rest of the room is left as it was. The reply is a well-formed chain of just the records that were offered and answered. Each keeps its kind and flags, and its size is the end of the last field that fits. It's `whole` exactly when every record was offered, with room for every field that's set.
 - A refused reply changes nothing. It's refused exactly when the offer is malformed, repeats a record that the answer has or is for another call, or one side lacks a record that the other requires, or a field that's set doesn't wholly fit in an extension that the answer requires.
-- `reduce_for` answers `impossible` exactly when the receiver lacks a required extension, and `complete` exactly when there are no losses. The losses are, in order, each extension that the description lacks and each changed field that doesn't fit. The block is a well-formed chain of all the other records, each with its flags and the fields that fit.
-- Whatever the other side sends, `read`, `reply_into` and `root` finish without panicking or allocating, and so do `extension` and `get` when they're given a layout or a handle that fits. `skipped` and `reduce_for` finish without panicking. `set` doesn't allocate, and doesn't panic for a handle that fits.
+- `reduce_for` answers `impossible` exactly when the receiver lacks a required extension, and `complete` exactly when there are no losses. The losses are, in order, each extension that the description lacks, each changed field that doesn't fit, and after a record's fields, its unknown bytes if one that's cut isn't zero. The block is a well-formed chain of all the other records, each with its flags and the fields and unknown bytes that fit.
+- Whatever the other side sends, `read`, `reply_into` and `root` finish without panicking or allocating, and so do `extension` and `get` when they're given a layout or a handle that fits. `skipped`, `take_over` and `reduce_for` finish without panicking. A message's `set`, `get` and `has` don't allocate, and don't panic for a handle that fits. Nor do `has_extension` and `bytes` allocate.
 
 **Where the proofs stop.** What's said of fields and values is proved for every type of number, and for an array of four bytes, but not for other arrays or for a `Value` of your own. That a call doesn't allocate is checked by the compiler for this project's native code, and not for JavaScript. Nothing is proved about running out of memory, or about a call that panics for a mistake of yours.
 
 ## What's checked at run time
 
-`set`, `get`, `has` and `extension` check on every call that the handle or the layout fits, and panic if it doesn't. They compare 64-bit hashes of the declarations, so it's only tested that a fork is told from a version. It's proved that `set` never writes anywhere but exactly one of the record's fields, and that `get` and `has` take a handle that fails that comparison only if its field comes after all of the layout's, both in order and in bytes. Of such a handle, only the name is checked: `get` panics if the schema's layout has that name, and otherwise returns the default.
+`set`, `get`, `has` and `extension` check on every call that the handle or the layout fits, and panic if it doesn't. They compare 64-bit hashes of the declarations, so it's only tested that a fork is told from a version. It's proved that `set` never writes anywhere but exactly one of the record's fields, and that a record's `get` and `has` take a handle that fails that comparison only if its field comes after all of the layout's, both in order and in bytes. Of such a handle, only the name is checked: `get` panics if the schema's layout has that name, and otherwise returns the default.
 
 `field` panics if the field's type doesn't write its default as zeros, or doesn't read zeros as the default. In a `const`, that stops the build. No other value is checked, so it's up to you that a `Value` of your own reads back as it was written.
 
@@ -104,9 +153,13 @@ These are tested by examples, or against plain models on generated versions and 
 - that a handle has the default that was declared, and when a layout's declaration is refused
 - which `Refusal` a bad block or a refused reply gets, which kind it names, and the wording of refusals and losses
 - the order of `skipped`, and that it repeats a kind that came twice
+- that the next receiver gives the same `Refusal` for a block that's passed on as for the original
+- that the largest block is taken over, reduced and used as a reply within seconds (test/largest.stet)
 
 ## Speed
 
 For a block of four records, bench/main.stet measured 17 to 40 ns to read it and get three fields, 35 to 80 ns to reply, under 200 ns to reduce it and under 1 µs to build it. For a side with up to three kinds, reading or replying to 4 GiB of empty extensions takes 2 to 6 s, depending on the machine's load. Build the benchmark with `stet build bench/main.stet`, and the demo likewise.
 
 A kind is found by a linear search, so a call's time grows with the block's records times the kinds that the side knows. With 48 kinds, a hostile block took 30 to 60 ms for each MiB, so limit a block's size before you take it on the audio thread.
+
+A message that took over more than 64 records finds its kinds in a hash table instead. Taking over 16 MiB of empty extensions and then reducing them or replying with them takes 0.2 to 1.5 s and up to 300 MB, even if the description or the offer is as long. Against 4 GiB of empty extensions, it takes 1 to 2 minutes. Such a reply uses 16 KiB of stack.
