@@ -150,7 +150,7 @@ internal fn is_read_or_listed<T: Value + Plain>(
 
   proof view_of_reduced(request, description, bytes, record)
   proof view_has_value(request, record, field, value)
-  proof cut_field_is_listed(request, description, record, field, value)
+  proof cut_field_is_listed(request, description, reduction.losses(), record, field, value)
   proof_only(identical(seen, value) or request.is_named_in(reduction.losses(), field))
 }
 

@@ -3,11 +3,8 @@
 // A small message searches the offer once for each record, which is fastest. But the other side
 // chooses how many records a message that was taken over has, and with a million on each side that
 // would take hours. So a large message walks the offer, and looks up each kind that it finds.
-// None of this is inlined, since that slows a small message's calls.
 
 part of paramblock
-
-import hint
 
 fn Message.is_large(self) -> Bool { @taken_indexes.size > 64 }
 
@@ -18,7 +15,6 @@ fn Message.look_up(self, kind: u32) -> Size? {
     index < @records.size and @records[index].layout.kind == kind
   }
 
-  hint.no_inline()
   if @taken_indexes.get(kind) is some(index) { return index }
   for index in @taken_indexes.size..@records.size {
     if @records[index].layout.kind == kind { return index }
@@ -99,6 +95,38 @@ fn Message.mark_offered(self, offer: [u8], first: Size, edit marks: Marks) -> Si
   none
 }
 
+// What's wrong with an offer: the offset of a repeat, or else a required kind that it lacks.
+type Mismatch = repeat_at(Size) | lacks(u32)
+
+// Compares an offer with the batch from `first`. A `simd` function isn't inlined, which keeps the
+// marks off a small message's stack.
+simd fn Message.mismatch_in_batch(self, offer: [u8], first: Size) -> Mismatch? {
+  spec end = min(first + batch_size, @records.size)
+  claim if result is some(:repeat_at(found)) { @is_repeated_at(offer, found, first, end) }
+  claim every other: Int {
+    if @is_repeated_at(offer, other, first, end) {
+      result is some(:repeat_at(found)) and found <= other
+    }
+  }
+
+  claim result is some(:repeat_at(_))
+    or (result is none) == every i in first..end { not @records[i].is_missing_from(offer) }
+
+  var marks = Marks {}
+  if @mark_offered(offer, first, edit marks) is some(at) { return :repeat_at(at) }
+  for index in first..min(first + batch_size, @records.size) {
+    if @records[index].is_required_extension() and not marks.has(index - first) {
+      return :lacks(@records[index].layout.kind)
+    }
+  }
+
+  none
+}
+
+spec fn PlacedRecord.is_missing_from(self, offer: [u8]) -> Bool {
+  @is_required_extension() and not has_kind_before(offer, @layout.kind, offer.size)
+}
+
 // Returns the offset of the offer's first record that repeats one of the message's kinds.
 fn Message.find_repeat(self, offer: [u8]) -> Size? {
   claim if result is some(found) { @is_repeated_at(offer, found, 0, @records.size) }
@@ -106,7 +134,6 @@ fn Message.find_repeat(self, offer: [u8]) -> Size? {
     if @is_repeated_at(offer, other, 0, @records.size) { result is some(found) and found <= other }
   }
 
-  hint.no_inline()
   var earliest: Size? = none
   for first in 0..@records.size by batch_size {
     // A later batch may have an earlier repeat, so every batch has to be searched.
@@ -114,8 +141,7 @@ fn Message.find_repeat(self, offer: [u8]) -> Size? {
       if @is_repeated_at(offer, other, 0, first) { earliest is some(found) and found <= other }
     }
 
-    var marks = Marks {}
-    at = @mark_offered(offer, first, edit marks) else continue
+    some(:repeat_at(at)) = @mismatch_in_batch(offer, first) else continue
     earliest = min(at, earliest else at)
   }
 
@@ -127,29 +153,13 @@ fn Message.check_many_required(self, offer: [u8]) fails Refusal {
   proved require @accepts_offer(offer)
   claim succeeds == @has_room_for_required(offer)
 
-  hint.no_inline()
   for first in 0..@records.size by batch_size {
-    invariant @are_required_offered(offer, first)
+    invariant every i in 0..min(first, @records.size) { not @records[i].is_missing_from(offer) }
 
-    var marks = Marks {}
-    _ = @mark_offered(offer, first, edit marks)
-    for index in first..min(first + batch_size, @records.size) {
-      invariant @are_required_offered(offer, index)
-
-      if @records[index].is_required_extension() and not marks.has(index - first) {
-        fail Refusal.not_offered(@records[index].layout.kind)
-      }
-    }
+    if @mismatch_in_batch(offer, first) is some(:lacks(kind)) { fail Refusal.not_offered(kind) }
   }
 
   if @find_short_of_room(offer) is some(index) { fail Refusal.no_room(@records[index].layout.kind) }
-}
-
-// Whether the offer has each required extension among the message's first `count` records.
-spec fn Message.are_required_offered(self, offer: [u8], count: Int) -> Bool {
-  every i, record in @records {
-    if i < count and record.is_required_extension() { has_kind(offer, record.layout.kind) }
-  }
 }
 
 // Whether the offer has a required extension at `at`, with no room for something that's set in it.
@@ -195,7 +205,6 @@ fn Message.offsets_in(self, description: [u8]) -> Map<u32, Size> {
 
   claim are_offsets_in(description, result)
 
-  hint.no_inline()
   var offsets = Map<u32, Size>(), at = 0
   loop {
     invariant is_record(description, at) and are_offsets_in(description, offsets)

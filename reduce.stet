@@ -121,6 +121,7 @@ fn Message.list_fields_lost(self, edit losses: List<Loss>, record: PlacedRecord,
   proved require @records.has(record)
   claim losses == old losses + @lost_by_cutting(record, end)
 
+  if end >= max(record.size, record.layout.size) { return }
   for placed in record.layout.fields {
     if placed.end > end and not is_zeros(@block[record.at + placed.start..record.at + placed.end]) {
       losses.push(record.loss(placed.declared.name))
@@ -193,6 +194,8 @@ spec fn Message.lost_by_cutting(self, record: PlacedRecord, room: Int) -> [Loss]
 
 // Those of a record's first `count` fields that are set, and don't wholly fit in `room` bytes.
 spec fn Message.fields_lost(self, record: PlacedRecord, room: Int, count: Int) -> [Loss] {
+  claim if room >= record.layout.size { result.is_empty() }
+
   layout = record.layout
   if not (0 < count <= layout.fields.size) { return [] }
   placed = layout.fields[count - 1]

@@ -156,6 +156,7 @@ proof fn view_of_reduced(request: Message, description: [u8], block: [u8], view:
 proof fn cut_field_is_listed<T: Value + Plain>(
   request: Message,
   description: [u8],
+  losses: [Loss],
   view: Record,
   field: Field<T>,
   value: T,
@@ -165,10 +166,11 @@ proof fn cut_field_is_listed<T: Value + Plain>(
 
   require request.has_field(field), field.holds(request.block[start..start + T.width], value)
   require view.kind == field.kind, has_kind(description, field.kind), view.is_cut_to(request, room)
+  require losses == request.losses_before(description, request.records.size)
 
   claim field.offset + T.width <= view.bytes.size
     or identical(value, field.default)
-    or request.is_named_in(request.losses_before(description, request.records.size), field)
+    or request.is_named_in(losses, field)
 
   if request.records.find_where(record => record.layout.kind == field.kind) is some(index) {
     record = request.records[index]
