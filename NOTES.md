@@ -1,6 +1,7 @@
 # Notes
 
 ## Open questions
+- Is it all right that a short form keeps all of a record's unknown bytes if any of them isn't zero? The ticket asks for the zeros at their end to go, but those may be the top bytes of a field that's set, and a wrapper can't tell. Frames of 513 is stored as 01 00, and a plugin that accepts that refuses a record that ends after the 01, which would break rule 8. Cutting there safely would take a change to the format or to what `read` accepts.
 - Should a description list where each of its fields ends? A wrapper can't tell that a sender's size ends inside a field that the wrapper doesn't know, so it passes those bytes on as they came. If they aren't zeros, a receiver that knows the field refuses the reduction or the reply, as it would the original. This package never makes such a record, and rules 4 and 5 take it that the sender didn't.
 
 ## Rules that must always hold
@@ -11,9 +12,11 @@
 5. The older receiver accepts a request that was reduced for it, and everything that it won't see is in the list of losses.
 6. No bytes from the other side can make reading or replying crash, hang or allocate, or make reducing crash or hang.
 7. If my reply goes through, it holds every field that I set in an extension that I marked required.
-8. Passing a block on loses nothing. Apart from what I set or add, the next receiver reads or refuses it just as it would the original.
+8. Passing a block on loses nothing. Apart from what I set or add, the next receiver reads or refuses it just as it would the original. That goes for a short form too, except that a default which was cut counts as not sent.
 9. A setting that a reduction or a reply leaves out is reported, and a reply never writes part of a field, whether or not I know that field.
 10. No bytes can make taking over crash or hang. Looking, setting, sending and replying never allocate.
+11. Every field that I know has the same value in the short form as in the message.
+12. Asking for the short form doesn't change the message, and it's never longer than the usual block.
 
 ## Other rules
 - A size that ends inside a known field is accepted only if the field's bytes up to there are zeros. The field then counts as not sent.
@@ -38,3 +41,4 @@
 - A message's `get`, `has` and `set` panic on a handle whose record the message lacks, or whose field its layout lacks. `has_extension` goes by kind alone and never panics, so it's true just when `add` would panic for a repeat.
 - A reduction keeps unknown bytes up to the description's size. If any that it cuts isn't zero, that's one loss, after the record's named losses and with its mark.
 - In a reply, a record's unknown bytes count as one last field, which is set if any of them isn't zero.
+- A short form goes by a field's bytes. So where a default is a NaN, it keeps a NaN with other bits that came in a block that was taken over.
