@@ -2,7 +2,6 @@
 
 ## Open questions
 - Is it all right that a short form keeps all of a record's unknown bytes if any of them isn't zero? The ticket asks for the zeros at their end to go, but those may be the top bytes of a field that's set, and a wrapper can't tell. Frames of 513 is stored as 01 00, and a plugin that accepts that refuses a record that ends after the 01, which would break rule 8. Cutting there safely would take a change to the format or to what `read` accepts.
-- Should a description list where each of its fields ends? A wrapper can't tell that a sender's size ends inside a field that the wrapper doesn't know, so it passes those bytes on as they came. If they aren't zeros, a receiver that knows the field refuses the reduction or the reply, as it would the original. This package never makes such a record, and rules 4 and 5 take it that the sender didn't.
 
 ## Rules that must always hold
 1. A setting that I changed is never silently ignored. If a record that the receiver knows has anything but zeros past the fields that it knows, the call is refused.
@@ -40,5 +39,6 @@
 - Setting a field that a record doesn't hold grows the record to that field's end, even if the value is the default. Nothing else grows a record.
 - A message's `get`, `has` and `set` panic on a handle whose record the message lacks, or whose field its layout lacks. `has_extension` goes by kind alone and never panics, so it's true just when `add` would panic for a repeat.
 - A reduction keeps unknown bytes up to the description's size. If any that it cuts isn't zero, that's one loss, after the record's named losses and with its mark.
+- Rules 4, 5 and 9 take it that a sender's size doesn't end inside a field that's set and that the wrapper doesn't know. README.md gives that limit.
 - In a reply, a record's unknown bytes count as one last field, which is set if any of them isn't zero.
 - A short form goes by a field's bytes. So where a default is a NaN, it keeps a NaN with other bits that came in a block that was taken over.

@@ -95,6 +95,8 @@ fn oversample<E>(request: [u8], edit space: [u8], plugin: fn([u8], edit [u8]) fa
 
 A message that was taken over can also be extended or reduced. A description's sizes are the ends of the receiver's fields, so a reduction keeps unknown bytes up to there. If it cuts any that isn't zero, the loss reads "setup (unknown fields)", and its `is_unknown_fields` is true. A record of an unknown kind is named as in "record kind 3".
 
+**A wrapper can't tell that a sender's size ends inside a field that the wrapper doesn't know,** since a description gives only each record's size, and not where each field ends. It passes those bytes on as they came. If they aren't zeros, a receiver that knows the field refuses the block as it would the original, even after a reduction that was `complete` or a reply that was `whole`. This package never cuts a record there itself.
+
 Taking over allocates, so do it away from the audio thread. It refuses a block of over 16 MiB, or one that has any kind twice.
 
 ## The format

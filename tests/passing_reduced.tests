@@ -65,7 +65,7 @@ test "reducing doesn't grow a record from an older sender" {
   expect passed.reduce_for(new_plugin.blank()) == :complete(copy old_request().bytes())
 }
 
-// NOTES.md has a question about this.
+// README.md gives this limit.
 test "a record that ends inside an unknown field is refused after a reduction, as it was before" {
   bytes = raw(1, [0, 0, 0, 0, 1, 0])
   expect old_wrapper.take_over(bytes).reduce_for(new_plugin.blank()) == :complete(bytes)
