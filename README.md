@@ -50,6 +50,7 @@ demo/main.stet goes on to extensions, refusals and replies in both directions.
 | Reduce a request | `message.reduce_for(description)` |
 | Make a message from a block that you received | `schema.take_over(bytes)` |
 | Look at a message | `has_extension(layout)`, `has(field)`, `get(field)` |
+| Leave off the defaults at the end of each record | `message.short_form()` |
 
 A field is a u8, u16, u32, u64, i32, Int, F32 or F64, or an array of those, or a type of your own that's a `Value`. Bad bytes from the other side fail with a `Refusal`. A mistake of your own panics, such as setting or looking at a field whose record isn't in the message, or using a handle from another layout of the same kind where this one has a different field, or has that name elsewhere.
 
@@ -98,6 +99,14 @@ A message that was taken over can also be extended or reduced. A description's s
 **A wrapper can't tell that a sender's size ends inside a field that the wrapper doesn't know,** since a description gives only each record's size, and not where each field ends. It passes those bytes on as they came. If they aren't zeros, a receiver that knows the field refuses the block as it would the original, even after a reduction that was `complete` or a reply that was `whole`. This package never cuts a record there itself.
 
 Taking over allocates, so do it away from the audio thread. It refuses a block of over 16 MiB, or one that has any kind twice.
+
+## The short form
+
+`message.short_form()` returns a new block, to save or pass on in place of `message.bytes()`. It has all of the message's records, with their order, kinds and marks, and nothing between or after them. Each is cut after its last field that differs from its default, so a record with nothing set is just its header. It works on a message that was built or taken over, is never refused and doesn't change the message. It allocates, so ask for it away from the audio thread.
+
+**A field that's cut no longer counts as sent or answered.** It reads as its default, and `has` is false for it, even if it was set to its default or came in a block that was taken over. A record's size is also its room, so don't use a short form as the space for a reply, or as a description.
+
+**A record's unknown bytes are cut only if they're all zeros.** Otherwise they're all kept, even the zeros at their end. Those may be the top bytes of a field that's set, and a receiver refuses a record that ends inside one. So a wrapper's short form can be longer than that of a side that knows every field.
 
 ## The format
 

@@ -2,5 +2,5 @@
 
 pub module
 
-part format, values, layout, chain, reading, message, passing, reply, reduce, large, exchange
+part format, values, layout, chain, reading, message, passing, reply, reduce, short, large, exchange
 part proofs/fields, proofs/replying, proofs/reducing, proofs/exchanging, proofs/passing_on
