@@ -104,6 +104,20 @@ fn plain_take_over(bytes: [u8]) -> List<u8>? {
   sent
 }
 
+// The short form of a block that `new_side` sends on.
+fn plain_short_form(sent: [u8]) -> List<u8> {
+  var short = List<u8>()
+  for record in plain_chain_where(sent, _ => true) else panic("no chain") {
+    bytes = sent[record.at..record.at + record.size]
+    ends = (field_ends(record.kind) else [16]).filter(end => end < record.size)
+    size = ends.first_where(end => bytes[end..].all(byte => byte == 0)) else record.size
+    next = if record.next == 0 { 0 } else { short.size + size }
+    short.extend(raw(u32(record.kind), bytes[16..size], u32(next), u32(record.flags)))
+  }
+
+  short
+}
+
 // Random bytes are almost never a chain, so the tests build one and then damage it.
 table Kind        | number: u32 {
   sidechain       | 2
@@ -189,17 +203,31 @@ fn reading_of(receiver: Schema, bytes: [u8]) -> Text {
   "{setup.get(rate)} {setup.has(gain)} {setup.get(gain).bits()} {sidechain else "-"} {block.skipped()}"
 }
 
+// The same, without which fields were sent.
+fn values_in(receiver: Schema, bytes: [u8]) -> Text {
+  block = receiver.read(bytes) catch refusal { return "{refusal}" }
+  setup = block.root()
+  sidechain = block.extension(sidechain_v2).map(found => found.get(label).load_le64(0).hex(16))
+  "{setup.get(rate)} {setup.get(gain).bits()} {sidechain else "-"} {block.skipped()}"
+}
+
 fn expect_taken_over_as_plainly(bytes: [u8]) {
   if plain_take_over(bytes) is some(sent) {
     expect new_side.take_over(bytes).bytes() == sent
     expect reading_of(new_side, sent) == reading_of(new_side, bytes)
     expect reading_of(old_side, sent) == reading_of(old_side, bytes)
+
+    short = new_side.take_over(bytes).short_form()
+    expect short == plain_short_form(sent) and short.size <= bytes.size
+    expect values_in(new_side, short) == values_in(new_side, bytes)
+    expect values_in(old_side, short) == values_in(old_side, bytes)
   } else {
     expect new_side.take_over(bytes) fails _
   }
 
   passed = old_side.take_over(bytes) catch _ { return }
   expect reading_of(new_side, passed.bytes()) == reading_of(new_side, bytes)
+  expect values_in(new_side, passed.short_form()) == values_in(new_side, bytes)
 }
 
 test "a damaged block is treated as the plain versions treat it" (

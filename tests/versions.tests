@@ -328,3 +328,40 @@ test "a wrapper's reply has all of a record's unknown fields or none, and says w
 
   expect space == receiver_schema(records).blank()
 }
+
+// The record as a short form has it, which ends with the last field that isn't the default.
+fn ModelRecord.shortened(self) -> ModelRecord {
+  sent = @sent else return self
+  last_set = @fields[..sent].find_last_where(f => f.value != f.default)
+  ModelRecord { ..self, sent: if last_set is some(index) { index + 1 } else { 0 } }
+}
+
+// A short form has to be just the block of a sender whose layouts end where its records are cut.
+test "a short form has each record up to its last field that's set" (histories: [History; 4]) {
+  records = records_of(histories)
+  shortened = records.map(record => record.shortened())
+  expect sender_message(records).short_form() == sender_message(shortened).bytes()
+}
+
+test "a wrapper's short form has all of a record's unknown fields or none, and loses no setting" (
+  histories: [History; 4],
+  wrapper: [WrapperHistory; 4],
+) {
+  (request, passed) = pass_through(histories, wrapper)
+  shortened = passed.map(each => if each.sets_unknown_from(0) {
+    each.record
+  } else {
+    each.record.shortened()
+  })
+
+  short = request.short_form()
+  expect short == sender_message(shortened).bytes() and short.size <= request.bytes().size
+
+  records = passed.map(each => each.record)
+  if unseen(records).all(name => name.ends_with("(optional extension)")) {
+    expect_received(shortened, short)
+  } else {
+    schema = receiver_schema(records)
+    expect schema.read(short) fails :unknown_tail(_) | :unknown_required(_)
+  }
+}
