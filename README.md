@@ -165,7 +165,7 @@ These are tested by examples, or against plain models on generated versions and 
 - which `Refusal` a bad block or a refused reply gets, which kind it names, and the wording of refusals and losses
 - the order of `skipped`, and that it repeats a kind that came twice
 - that the next receiver gives the same `Refusal` for a block that's passed on as for the original
-- that the largest block is taken over, reduced and used as a reply within seconds (test/largest.stet)
+- that the largest block is taken over, shortened, reduced and used as a reply within seconds (test/largest.stet)
 
 ## Speed
 

@@ -40,6 +40,10 @@ fn reply(bytes: [u8], take space: List<u8>) -> Text {
   "{wrapper.take_over(bytes).reply_into(edit space)}"
 }
 
+fn shorten(bytes: [u8]) -> Text {
+  if wrapper.take_over(bytes).short_form() == bytes { "the same" } else { "different" }
+}
+
 fn with_kind(take bytes: List<u8>, index: Size, kind: Int) -> List<u8> {
   bytes.store_le32(16 * index + 4, u32(kind))
   bytes
@@ -48,6 +52,7 @@ fn with_kind(take bytes: List<u8>, index: Size, kind: Int) -> List<u8> {
 fn main() {
   optional = largest_block(flags: 0)
   check("reduce for a blank", 10s, "1048575 losses", () => reduce(optional, wrapper.blank()))
+  check("get the short form", 10s, "the same", () => shorten(optional))
 
   longer = optional + [0]
   check(
