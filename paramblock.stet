@@ -4,3 +4,4 @@ pub module
 
 part format, values, layout, chain, reading, message, passing, reply, reduce, short, large, exchange
 part proofs/fields, proofs/replying, proofs/reducing, proofs/exchanging, proofs/passing_on
+part proofs/shortening
