@@ -115,6 +115,79 @@ internal fn is_read_alike<T: Value + Plain>(
   proof_only(if before.layout.has_field(field) { is_held_alike and identical(seen, sent) })
 }
 
+// Where the schema has one of the message's kinds, one has a later version of the other's layout,
+// or the same one.
+spec fn Schema.has_versions_of(self, message: Message) -> Bool {
+  every record in message.records {
+    if @layout_of(record.layout.kind) is some(layout) {
+      layout.begins_with(record.layout) or record.layout.begins_with(layout)
+    }
+  }
+}
+
+// A receiver accepts a short form just when it would accept the usual block.
+internal fn is_short_form_accepted_alike(message: Message, receiver: Schema) -> ProofOnly<Bool> {
+  claim if receiver.has_versions_of(message) { result }
+
+  short = message.short_form()
+  was_accepted = can_read(receiver, message.bytes())
+  is_accepted = can_read(receiver, short)
+
+  proof short_form_is_accepted_alike(message, short, receiver)
+  proof_only(is_accepted == was_accepted)
+}
+
+// It then finds the same records, and each field that it knows has the same value, whether or not
+// the message knows that field.
+internal fn is_short_form_read_alike<T: Value + Plain>(
+  message: Message,
+  receiver: Schema,
+  layout: Layout,
+  field: Field<T>,
+) -> ProofOnly<Bool> fails Refusal {
+  require layout.kind == field.kind
+  claim if succeeds { result }
+
+  short = message.short_form()
+  usual = receiver.read(message.bytes())
+  block = receiver.read(short)
+  found_before = usual.extension(layout)
+  found_after = block.extension(layout)
+
+  proof short_form_has_the_kinds(message, short, layout.kind)
+  before = found_before else return proof_only(found_after is none)
+  after = found_after else return proof_only(false)
+  sent = before.get(field)
+  seen = after.get(field)
+
+  proof view_loses_only_zeros(message, short, receiver, before, after)
+  proof read_field_is_kept_or_zeros(before, after, field)
+  proof_only(if after.layout.has_field(field) { identical(seen, sent) })
+}
+
+// Every field that the message knows has the same value in the short form as in the message.
+internal fn is_same_in_short_form<T: Value + Plain>(
+  message: Message,
+  receiver: Schema,
+  layout: Layout,
+  field: Field<T>,
+) -> ProofOnly<Bool> fails Refusal {
+  require layout.kind == field.kind
+  claim if succeeds { result }
+
+  value = message.get(field)
+  short = message.short_form()
+  block = receiver.read(short)
+
+  proof short_form_has_the_kinds(message, short, layout.kind)
+  record = block.extension(layout) else return proof_only(false)
+  seen = record.get(field)
+
+  proof view_of_short_form(message, short, record)
+  proof own_field_is_kept_or_zeros(message, record, field)
+  proof_only(identical(seen, value))
+}
+
 // A receiver accepts a request that was reduced for its blank block.
 internal fn send_reduced(request: Message, receiver: Schema) fails Refusal {
   claim if receiver.agrees_with(request) { succeeds }

@@ -75,6 +75,8 @@ fn use_with<T: Value + Plain>(call: Call, record: Record, field: Field<T>) {
   _ = paramblock.is_read_as_set(edit message, call.schema, call.layout, field, value)
   _ = paramblock.is_read_or_listed(edit message, call.schema, call.layout, field, value)
   _ = paramblock.is_read_alike(call.offer, call.wrapper, call.schema, call.layout, field)
+  _ = paramblock.is_short_form_read_alike(call.message, call.schema, call.layout, field)
+  _ = paramblock.is_same_in_short_form(call.message, call.schema, call.layout, field)
 
   var space = copy call.offer
   _ = paramblock.is_answered_as_set(
