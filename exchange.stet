@@ -160,6 +160,7 @@ internal fn is_short_form_read_alike<T: Value + Plain>(
   sent = before.get(field)
   seen = after.get(field)
 
+  zeros_are_the_default(field, before.bytes, field.offset)
   proof view_loses_only_zeros(message, short, receiver, before, after)
   proof read_field_is_kept_or_zeros(before, after, field)
   proof_only(if after.layout.has_field(field) { identical(seen, sent) })
@@ -183,6 +184,11 @@ internal fn is_same_in_short_form<T: Value + Plain>(
   record = block.extension(layout) else return proof_only(false)
   seen = record.get(field)
 
+  zeros_are_the_default(
+    field,
+    message.block,
+    message.records[message.index_for(field)].at + field.offset,
+  )
   proof view_of_short_form(message, short, record)
   proof own_field_is_kept_or_zeros(message, record, field)
   proof_only(identical(seen, value))

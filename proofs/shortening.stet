@@ -129,6 +129,14 @@ proof fn view_of_short_form(message: Message, block: [u8], view: Record) {
   short_form_is_a_chain(message, block)
 }
 
+// A lemma has to hold for any `Value`, so this is a function, which is proved for each of ours.
+fn zeros_are_the_default<T: Value + Plain>(field: Field<T>, bytes: [u8], start: Size) {
+  spec end = start + T.width
+  claim if end <= bytes.size and (every byte in bytes[start..end] { byte == 0 }) {
+    identical(T.decode(bytes[start..end], field.default), field.default)
+  }
+}
+
 proof fn own_field_is_kept_or_zeros<T: Value + Plain>(
   message: Message,
   view: Record,
