@@ -19,9 +19,9 @@ pub fn Message.short_form(self) -> List<u8> {
 
   var block = List<u8>(), last_at = 0
   for index, record in @records {
+    // What's built so far is the short form of the records before this one.
     invariant @is_shortened_to(block, index)
     invariant last_at == @short_start(index - 1)
-    invariant block.size == @short_start(index)
 
     spec before = block
     at = block.size

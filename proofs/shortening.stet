@@ -182,10 +182,6 @@ proof fn view_loses_only_zeros(
   view_of_request(message, receiver, before)
   view_of_short_form(message, block, after)
   if message.record_of(after.kind) is some(sent) { only_zeros_are_cut(message, sent) }
-  prove every i in after.bytes.size..before.bytes.size { before.bytes[i] == 0 }
-  prove every i in after.layout.whole_fields_within(after.bytes.size)..after.bytes.size {
-    after.bytes[i] == 0
-  }
 }
 
 proof fn read_field_is_kept_or_zeros<T: Value + Plain>(
