@@ -129,6 +129,8 @@ The format is the package's own. A block is one buffer, whose first record is at
 - If a request is accepted, a field that was set in a record that the receiver knows reads as that value. A receiver that's too old for the field accepts only its default.
 - Between sides that agree, a request is refused exactly when it requires an extension that the receiver lacks, or changes a field that the receiver lacks in a record that it knows.
 - If a block is taken over and sent on unchanged, a receiver whose layouts are versions of the wrapper's accepts it exactly when it would accept the original. It finds the same records, and for each field that it knows, `has` and `get` give the same answers.
+- A receiver whose layouts are versions of a message's accepts the short form exactly when it would accept the usual block. It finds the same records, and each field that it knows has the same value, even one that the message doesn't know.
+- If a short form is accepted, a field that the message knows, in a record that the receiver knows, reads as the message's own `get` gives it.
 - Between sides that agree, the receiver accepts a request that was reduced for its `blank()`. In a record that it knows, a field then either reads as it was set or is named in a loss.
 - Between sides that agree, a caller that offers its `blank()` gets a reply that it can read, unless the answer requires an extension that the caller lacks, or changes a field that the caller lacks in an extension that the answer requires. In those two cases the reply is refused. Wherever a reply is concerned, a record's unknown bytes count as one field.
 - Whatever was offered, if the caller accepts a reply, a field that the reply has reads as it was set. So does one that was left out, if the reply is `whole`. An extension that the answer requires is always there, and every field of it reads as it was set.
@@ -145,6 +147,7 @@ The format is the package's own. A block is one buffer, whose first record is at
 - A reply changes no byte outside the offered records. Each field that the answer holds and that wholly fits is copied, and the rest of the room is left as it was. The reply is a well-formed chain of just the records that were offered and answered. Each keeps its kind and flags, and its size is the end of the last field that fits. It's `whole` exactly when every record was offered, with room for every field that's set.
 - A refused reply changes nothing. It's refused exactly when the offer is malformed, repeats a record that the answer has or is for another call, or one side lacks a record that the other requires, or a field that's set doesn't wholly fit in an extension that the answer requires.
 - `reduce_for` answers `impossible` exactly when the receiver lacks a required extension, and `complete` exactly when there are no losses. The losses are, in order, each extension that the description lacks, each changed field that doesn't fit, and after a record's fields, its unknown bytes if one that's cut isn't zero. The block is a well-formed chain of all the other records, each with its flags and the fields and unknown bytes that fit.
+- `short_form` finishes without panicking, and its block is never longer than the usual one. It's a well-formed chain of just the message's records, with their order, kinds and flags, and nothing between or after them. Each has its own bytes up to the least size that holds every field that's set, where its unknown bytes count as one field.
 - Whatever the other side sends, `read`, `reply_into` and `root` finish without panicking or allocating, and so do `extension` and `get` when they're given a layout or a handle that fits. `skipped`, `take_over` and `reduce_for` finish without panicking. A message's `set`, `get` and `has` don't allocate, and don't panic for a handle that fits. Nor do `has_extension` and `bytes` allocate.
 
 **Where the proofs stop.** What's said of fields and values is proved for every type of number, and for an array of four bytes, but not for other arrays or for a `Value` of your own. That a call doesn't allocate is checked by the compiler for this project's native code, and not for JavaScript. Nothing is proved about running out of memory, or about a call that panics for a mistake of yours.
@@ -164,7 +167,7 @@ These are tested by examples, or against plain models on generated versions and 
 - that a handle has the default that was declared, and when a layout's declaration is refused
 - which `Refusal` a bad block or a refused reply gets, which kind it names, and the wording of refusals and losses
 - the order of `skipped`, and that it repeats a kind that came twice
-- that the next receiver gives the same `Refusal` for a block that's passed on as for the original
+- that the next receiver gives the same `Refusal` for a block that's passed on, or its short form, as for the original
 - that the largest block is taken over, shortened, reduced and used as a reply within seconds (test/largest.stet)
 
 ## Speed
