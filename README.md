@@ -177,3 +177,5 @@ For a block of four records, bench/main.stet measured 17 to 40 ns to read it and
 A kind is found by a linear search, so a call's time grows with the block's records times the kinds that the side knows. With 48 kinds, a hostile block took 30 to 60 ms for each MiB, so limit a block's size before you take it on the audio thread.
 
 A message that took over more than 64 records finds its kinds in a hash table instead. Taking over 16 MiB of empty extensions and then reducing them or replying with them takes 0.2 to 1.5 s and up to 300 MB, even if the description or the offer is as long. Against 4 GiB of empty extensions, it takes 1 to 2 minutes. Such a reply uses 16 KiB of stack.
+
+A short form's time grows in step with the message. Taking over 16 MiB of empty extensions and getting their short form took 0.2 s, and the short form of a built message of 4 GiB took 3 s.
