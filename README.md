@@ -124,7 +124,17 @@ The format is the package's own. A block is one buffer, whose first record is at
 
 ## What's proved
 
-**From one end of a call to the other** (exchange.stet). Two sides *agree* if their first records are of one kind, and wherever both have a kind, one's layout begins with all of the other's fields. If a message has unknown bytes, they also mustn't end inside one of the receiver's fields. Where a field is said to read as it was set, both sides use the same handle.
+These rules use a few words in a fixed sense:
+
+- A side *accepts* a block if its `read` succeeds.
+- Two layouts of a kind are *versions* of each other if one begins with all of the other's fields.
+- Two sides *agree* if their first records are of one kind, and their layouts for each kind that both have are versions of each other. If a message has unknown bytes, they also mustn't end inside one of the receiver's fields.
+- A field *that's set* differs from its default. A field *reads as it was set* if `get` returns the value that was given to `set`.
+- A chain is *well formed* if each record is at least a header long, lies inside the block, has no unknown flag, and links to a later record or to none, with no overlap.
+
+In a reply or a short form, a record's unknown bytes count as one last field, which is set if any of them isn't zero.
+
+**From one end of a call to the other** (exchange.stet).
 
 - If a request is accepted, a field that was set in a record that the receiver knows reads as that value. A receiver that's too old for the field accepts only its default.
 - Between sides that agree, a request is refused exactly when it requires an extension that the receiver lacks, or changes a field that the receiver lacks in a record that it knows.
@@ -132,7 +142,7 @@ The format is the package's own. A block is one buffer, whose first record is at
 - A receiver whose layouts are versions of a message's accepts the short form exactly when it would accept the usual block. It finds the same records, and each field that it knows has the same value, even one that the message doesn't know.
 - If a short form is accepted, a field that the message knows, in a record that the receiver knows, reads as the message's own `get` gives it.
 - Between sides that agree, the receiver accepts a request that was reduced for its `blank()`. In a record that it knows, a field then either reads as it was set or is named in a loss.
-- Between sides that agree, a caller that offers its `blank()` gets a reply that it can read, unless the answer requires an extension that the caller lacks, or changes a field that the caller lacks in an extension that the answer requires. In those two cases the reply is refused. Wherever a reply is concerned, a record's unknown bytes count as one field.
+- Between sides that agree, a reply into the caller's `blank()` is refused exactly when the answer requires an extension, and the caller lacks either that extension or a field that's set in it. Otherwise the caller accepts it.
 - Whatever was offered, if the caller accepts a reply, a field that the reply has reads as it was set. So does one that was left out, if the reply is `whole`. An extension that the answer requires is always there, and every field of it reads as it was set.
 
 **Of each call.**
@@ -142,15 +152,27 @@ The format is the package's own. A block is one buffer, whose first record is at
 - `set` stores its value in one of the record's own fields, and changes no other byte, except that a record that didn't hold the field grows to its end. The fields between have their defaults. A value's bytes decode to the same value, and are all zeros only if it's the default. A float that isn't a NaN is read with the exact bits that were sent, and a NaN as a NaN.
 - `read` accepts a block exactly when its chain is well formed and begins with the right kind, every unknown extension is optional, and every known record comes once and has only zeros past its last whole, known field.
 - `root` and `extension` return that record's own bytes, and `extension` returns none only if the chain has no such kind. `has` says whether the record holds all of a field. If so, `get` decodes those bytes, and otherwise it returns the default. `skipped` has just the chain's kinds that the schema lacks.
-- `take_over` accepts a block exactly when it has at most 16 MiB, its chain is well formed and begins with the right kind, no kind comes twice, and no size ends inside a known field that's set. It may also refuse if the block and the schema's layouts come to 4 GiB. The message has just the block's records, with their order, kinds, marks, sizes and contents, except that a size inside a known field is cut back and the first record's flags are 0. Every byte between or after them is zero.
-- A message's `has_extension` says whether its block has that kind, and `has` whether the record holds all of a field. If so, `get` decodes those bytes, and otherwise it returns the default. Neither `has` nor `get` returns for a field that the message's layout lacks.
+- `take_over` succeeds exactly when the block has at most 16 MiB, its chain is well formed and begins with the right kind, no kind comes twice, and no size ends inside a known field that's set. It may also refuse if the block and the schema's layouts come to 4 GiB. The message has just the block's records, with their order, kinds, marks, sizes and contents, except that a size inside a known field is cut back and the first record's flags are 0. Every byte between or after them is zero.
+- A message's `has_extension` says whether its block has that kind, and `has` whether the record holds all of a field. If so, `get` decodes those bytes, and otherwise it returns the default. For a field that the message's layout lacks, `has` and `get` never give an answer.
 - A reply changes no byte outside the offered records. Each field that the answer holds and that wholly fits is copied, and the rest of the room is left as it was. The reply is a well-formed chain of just the records that were offered and answered. Each keeps its kind and flags, and its size is the end of the last field that fits. It's `whole` exactly when every record was offered, with room for every field that's set.
-- A refused reply changes nothing. It's refused exactly when the offer is malformed, repeats a record that the answer has or is for another call, or one side lacks a record that the other requires, or a field that's set doesn't wholly fit in an extension that the answer requires.
-- `reduce_for` answers `impossible` exactly when the receiver lacks a required extension, and `complete` exactly when there are no losses. The losses are, in order, each extension that the description lacks, each changed field that doesn't fit, and after a record's fields, its unknown bytes if one that's cut isn't zero. The block is a well-formed chain of all the other records, each with its flags and the fields and unknown bytes that fit.
-- `short_form` finishes without panicking, and its block is never longer than the usual one. It's a well-formed chain of just the message's records, with their order, kinds and flags, and nothing between or after them. Each has its own bytes up to the least size that holds every field that's set, where its unknown bytes count as one field.
-- Whatever the other side sends, `read`, `reply_into` and `root` finish without panicking or allocating, and so do `extension` and `get` when they're given a layout or a handle that fits. `skipped`, `take_over` and `reduce_for` finish without panicking. A message's `set`, `get` and `has` don't allocate, and don't panic for a handle that fits. Nor do `has_extension` and `bytes` allocate.
+- A refused reply changes nothing. It's refused exactly when:
+  - the offer isn't well formed, begins with the wrong kind, or repeats a kind that the answer has, or
+  - one side lacks a record that the other requires, or
+  - a field that's set doesn't wholly fit in an extension that the answer requires.
+- `reduce_for` refuses a description exactly when it isn't well formed, begins with the wrong kind, repeats a kind that the message has, or requires one that the message lacks. Otherwise it answers `impossible` exactly when the receiver lacks a required extension, and `complete` exactly when there are no losses. The losses are, in order, each extension that the description lacks, each changed field that doesn't fit, and after a record's fields, its unknown bytes if one that's cut isn't zero. The block is a well-formed chain of all the other records, each with its flags and the fields and unknown bytes that fit.
+- `short_form` finishes without panicking, and its block is never longer than the usual one. It's a well-formed chain of just the message's records, with their order, kinds and flags, and nothing between or after them. Each has its own bytes up to the least size that holds every field that's set.
+- Whatever the other side sends, `read`, `reply_into` and `root` finish without panicking or allocating. So do `extension` and a record's `get`, if the layout or the handle passes the run-time check below. `skipped`, `take_over` and `reduce_for` finish without panicking.
+- A message's `set`, `get`, `has`, `has_extension` and `bytes` don't allocate. The first three don't panic for a handle that passes that check.
 
-**Where the proofs stop.** What's said of fields and values is proved for every type of number, and for an array of four bytes, but not for other arrays or for a `Value` of your own. That a call doesn't allocate is checked by the compiler for this project's native code, and not for JavaScript. Nothing is proved about running out of memory, or about a call that panics for a mistake of yours.
+**Where the proofs stop.**
+
+- The rules on what the other side reads take it that both sides use the same handle. So they say nothing about sides that declare a field differently.
+- They also say nothing about a call that panics because its layout or handle fails the run-time check. A handle is proved to pass with its own layout and every later version. It's only tested that a record's `get` and `has` take a handle for a field that's newer than the schema, and that `extension` takes any version of the schema's layout.
+- The rule on passing a block on is about a receiver that reads it. A block can leave a wrapper longer than it came, so a second wrapper may refuse it as over 16 MiB.
+- `whole` speaks for one reply. A wrapper's reply can be `whole` though the plugin's reply to it was `trimmed`.
+- What's said of fields and values is proved for every type of number, and for an array of four bytes, but not for other arrays or for a `Value` of your own.
+- That a call doesn't allocate is checked by the compiler for this project's native code, and not for JavaScript.
+- Nothing is proved about running out of memory, or about a call that panics for any other mistake of yours.
 
 ## What's checked at run time
 
@@ -166,6 +188,7 @@ These are tested by examples, or against plain models on generated versions and 
 - that no two types have the same name
 - that a handle has the default that was declared, and when a layout's declaration is refused
 - which `Refusal` a bad block or a refused reply gets, which kind it names, and the wording of refusals and losses
+- that a reduced block keeps the message's order, with nothing between or after its records
 - the order of `skipped`, and that it repeats a kind that came twice
 - that the next receiver gives the same `Refusal` for a block that's passed on, or its short form, as for the original
 - that the largest block is taken over, shortened, reduced and used as a reply within seconds (test/largest.stet)

@@ -20,3 +20,6 @@ README.md or NOTES.md names each of these gaps, and each was seen. The records a
 4. **Space that's offered twice loses answers.** After a v1 plugin has replied into a blank of setup v3, a v3 plugin replies there with gain 0.5. The plugin gets `trimmed`, and the host reads 1.0. A reply into a short form is trimmed too.
 5. **A wrapper can refuse a block that the plugin would read.** One has the same unknown, optional kind twice. Another is the ticket's block of 16 MiB, which leaves a first wrapper 4 bytes longer, so that a second refuses it as too long. Its short form gets through.
 6. **A `complete` reduction or a `whole` reply can still be refused.** A setup of size 25 ends inside frames, after the 01 of 513. A wrapper that knows setup v1 reduces it, or replies with it, for a v3 side, which then refuses: "record kind 1 ends inside a field that's set".
+
+### What's called proved
+Each sentence of that part of README.md was checked against its claims. It said that `extension` and `get` don't panic for a layout or a handle "that fits", but the claims take that from the code's own check and hashes. In a scratch copy, `extension` was made to panic on every other version of a layout, and `get` on some newer handles. All 194 claims were still proved, though tests/handles.tests caught both slips. README.md now says that this is only tested, as is the order of a reduced block's records, and it names what gaps 2, 3 and 5 mean for the proved rules.
