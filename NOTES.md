@@ -1,6 +1,7 @@
 # Notes
 
 ## Open questions
+- Is it enough for rule 14 that a very large field of my own type can be declared at run time? In a constant, trying its patterns can pass the compiler's limit of a billion steps, as it does for an array with 50,000 different defaults, or a single type of 128 KiB. Avoiding that would mean leaving some of them untried.
 - Is it all right that a short form keeps all of a record's unknown bytes if any of them isn't zero? The ticket asks for the zeros at their end to go, but those may be the top bytes of a field that's set, and a wrapper can't tell. Frames of 513 is stored as 01 00, and a plugin that accepts that refuses a record that ends after the 01, which would break rule 8. Cutting there safely would take a change to the format or to what `read` accepts.
 
 ## Rules that must always hold
@@ -16,6 +17,8 @@
 10. No bytes can make taking over crash or hang. Looking, setting, sending and replying never allocate.
 11. Every field that I know has the same value in the short form as in the message.
 12. Asking for the short form doesn't change the message, and it's never longer than the usual block.
+13. Once a field of a one-byte type of my own is declared, no byte from the other side can make getting it panic, and no two bytes read as the same value.
+14. A type that stores its default as zeros, and reads and writes every pattern faithfully, can always be declared.
 
 ## Other rules
 - A size that ends inside a known field is accepted only if the field's bytes up to there are zeros. The field then counts as not sent.
@@ -25,6 +28,7 @@
 - A flag bit other than "required" is refused on any record, since it may ask for something. The required bit means nothing on the first record.
 - Bytes between records and after the last one are never read or written.
 - A float that isn't a NaN keeps its exact bits, so -0.0 is a change from a default of 0.0. Every NaN reads as a NaN, and is sent as 0x7fc00000, or 0x7ff8000000000000 in an F64. A side that needs a NaN's sign or payload can declare the field as a u32 or a u64 whose default is the float's bits, which is the same on the wire.
+- A handle's default is the declared one, after it's written and read back against the type's `zero`. Declaring a field tries a type's patterns with both. Of an array's items whose defaults are written alike, only the first is tried.
 - A handle fits a layout if the two agree on the name, type and default of its field and of every field before it. Any other handle panics, except that a record's `get` and `has` take one whose field comes after all of the layout's and has a name that the layout lacks, and `get` returns its default. `extension` panics unless the schema has an earlier, the same or a later version of the layout.
 - A reply is refused if the caller marked a record required and the answer lacks it, or the answer marks one required and the caller didn't offer it.
 - A reply is refused as `no_room` if the answer marks an extension required, and a field of it that differs from its default doesn't wholly fit. That names the first such extension in the answer's order, and any other refusal comes ahead of it.

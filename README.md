@@ -52,7 +52,68 @@ demo/main.stet goes on to extensions, refusals and replies in both directions.
 | Look at a message | `has_extension(layout)`, `has(field)`, `get(field)` |
 | Leave off the defaults at the end of each record | `message.short_form()` |
 
-A field is a u8, u16, u32, u64, i32, Int, F32 or F64, or an array of those, or a type of your own that's a `Value`. Bad bytes from the other side fail with a `Refusal`. A mistake of your own panics, such as setting or looking at a field whose record isn't in the message, or using a handle from another layout of the same kind where this one has a different field, or has that name elsewhere.
+A field is a u8, u16, u32, u64, i32, Int, F32 or F64, or an array of those, or a type of your own that's a `Value` (see below). Bad bytes from the other side fail with a `Refusal`. A mistake of your own panics, such as setting or looking at a field whose record isn't in the message, or using a handle from another layout of the same kind where this one has a different field, or has that name elsewhere.
+
+## A type of your own
+
+**Your type has to read every pattern of bytes,** each as a different value, since a newer peer may send one that you've never heard of. A `decode` that panicked would do so on the audio thread, and one that fell back to a known value would silently ignore the request. So keep the number that you don't know, and let the plugin turn the request down:
+
+```stet
+import studio/paramblock { Layout, Schema, Value, field }
+
+// `other` is only for numbers over 2.
+type Mode = mono | stereo | quad | other(u8)
+
+fn Mode.number(self) -> u8 {
+  match self {
+    :mono => 0
+    :stereo => 1
+    :quad => 2
+    :other(number) => number
+  }
+}
+
+Mode is Value {
+  width = 1
+  zero = Mode.mono
+  fn type_name() -> Text { "Mode" }
+
+  fn decode(bytes: [u8], default: Mode) -> Mode {
+    match bytes[0] ^ default.number() {
+      0 => :mono
+      1 => :stereo
+      2 => :quad
+      number => :other(number)
+    }
+  }
+
+  fn encode(self, default: Mode, edit bytes: [u8]) { bytes[0] = @number() ^ default.number() }
+}
+
+const routing = Layout(7, "routing", [field("mode", Mode.stereo)])
+const mode = routing.field<Mode>("mode")
+const plugin = Schema(routing)
+
+type UnknownMode { number: u8 }
+
+fn channel_count(request: [u8]) -> Int {
+  match plugin.read(request).root().get(mode) {
+    :mono => 1
+    :stereo => 2
+    :quad => 4
+    :other(number) => fail UnknownMode { number }
+  }
+}
+```
+
+`field` tries your type with the field's default, and panics unless both of these hold. In a `const`, that stops the build.
+
+- The default is written as zeros, and zeros read as the default.
+- The 256 patterns in which all of the type's bytes are equal read, without a panic, as 256 different values. Values are told apart by what `encode` writes for them, so it has to keep an unknown number too.
+
+So a switch that reads anything but 0 as on can't be declared. An array is judged by its items, each with its own default, and a field of no bytes has nothing to try.
+
+**A wider type's other patterns aren't tried.** Those 256 are all that one byte has. With more bytes, it's up to you that the others don't panic or read as another value. At any width, it's also up to you that each value reads back as it was written, and that `decode` and `encode` go only by their arguments.
 
 ## Passing a block on
 
@@ -178,13 +239,14 @@ In a reply or a short form, a record's unknown bytes count as one last field, wh
 
 `set`, `get`, `has` and `extension` check on every call that the handle or the layout fits, and panic if it doesn't. They compare 64-bit hashes of the declarations, so it's only tested that a fork is told from a version. It's proved that `set` never writes anywhere but exactly one of the record's fields, and that a record's `get` and `has` take a handle that fails that comparison only if its field comes after all of the layout's, both in order and in bytes. Of such a handle, only the name is checked: `get` panics if the schema's layout has that name, and otherwise returns the default.
 
-`field` panics if the field's type doesn't write its default as zeros, or doesn't read zeros as the default. In a `const`, that stops the build. No other value is checked, so it's up to you that a `Value` of your own reads back as it was written.
+`field` checks a type of your own on every call, as "A type of your own" says. It's proved that those checks pass every type of number, and an array of four bytes.
 
 ## What's only tested
 
 These are tested by examples, or against plain models on generated versions and damaged blocks:
 
 - that each type's bytes are little-endian and XOR the default, as a peer in another language expects
+- that once a field of a one-byte type of your own is declared, no byte makes `get` panic or reads as another does, and that a faithful type of your own can be declared
 - that no two types have the same name
 - that a handle has the default that was declared, and when a layout's declaration is refused
 - which `Refusal` a bad block or a refused reply gets, which kind it names, and the wording of refusals and losses
@@ -202,3 +264,5 @@ A kind is found by a linear search, so a call's time grows with the block's reco
 A message that took over more than 64 records finds its kinds in a hash table instead. Taking over 16 MiB of empty extensions and then reducing them or replying with them takes 0.2 to 1.5 s and up to 300 MB, even if the description or the offer is as long. Against 4 GiB of empty extensions, it takes 1 to 2 minutes. Such a reply uses 16 KiB of stack.
 
 A short form's time grows in step with the message. Taking over 16 MiB of empty extensions and getting their short form took 0.2 s, and the short form of a built message of 4 GiB took 3 s.
+
+Declaring an array of 100,000 F32s takes under 1 ms, since the package's own types aren't tried on patterns. A type of your own is tried once for each different default in the field. An array of 100,000 took 1 ms with one default, and 0.5 s with a different one for each item. The compiler allows a `const` a billion steps. That was enough for 32,768 different defaults or for one type of 64 KiB, but not for 50,000 or for 128 KiB, so declare such a field at run time.

@@ -14,14 +14,19 @@ pub type RecordSize = Int where header_size <= it <= 0xffff_ffff
 pub type FieldSpec { name: Text, type_name: Text, default: List<u8> }
 
 // Declares a field, whose type is that of its default, as in `field("gain", F32(1.0))`.
+//
+// It panics unless a type of your own stores that default as zeros, and reads the 256 patterns in
+// which all of its bytes are equal as 256 different values. An array is judged by its items.
 pub fn field<T: Value>(name: Str, default: T) -> FieldSpec {
   if not is_stored_as_zeros(default) {
     panic("the field's type doesn't store its default as zeros")
   }
 
-  var bytes = List.filled(T.width, u8(0))
-  default.encode(T.zero, edit bytes)
-  FieldSpec { name, type_name: T.type_name(), default: bytes }
+  if not passes_trial(default) {
+    panic("the field's type doesn't keep different patterns of bytes apart")
+  }
+
+  FieldSpec { name, type_name: T.type_name(), default: default_bytes(default) }
 }
 
 // One version of a kind of record. Its fields follow the header in order, with no padding.

@@ -2,6 +2,6 @@
 
 pub module
 
-part format, values, layout, chain, reading, message, passing, reply, reduce, short, large, exchange
-part proofs/fields, proofs/replying, proofs/reducing, proofs/exchanging, proofs/passing_on
+part format, values, trial, layout, chain, reading, message, passing, reply, reduce, short, large
+part exchange, proofs/fields, proofs/replying, proofs/reducing, proofs/exchanging, proofs/passing_on
 part proofs/shortening

@@ -16,11 +16,11 @@ fn is_stored_faithfully<T: Value + Plain>(value: T, default: T, filler: u8) -> P
   )
 }
 
-// `field`'s check of a user's own type never refuses one of ours.
+// `field`'s checks of a user's own type never refuse one of ours.
 fn can_be_declared<T: Value>(default: T) -> Bool {
   claim result
 
-  paramblock.is_stored_as_zeros(default)
+  paramblock.is_stored_as_zeros(default) and paramblock.passes_trial(default)
 }
 
 // Whatever pattern a peer sends for a float is read exactly, unless it's one of the NaNs, which are

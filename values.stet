@@ -15,9 +15,12 @@ pub trait Value {
   type_name() -> Text
 
   // Both of these are given exactly `width` bytes. `encode` has to write all of them, and `decode`
-  // has to undo it.
+  // has to undo it. `decode` may be given any pattern, and has to keep one that it doesn't know.
   decode(bytes: [u8], default: Self) -> Self
   encode(self, default: Self, edit bytes: [u8])
+
+  // How `field` judges the type. Its types are private, so that a user's line can't replace it.
+  stand_trial(default: Self, edit trial: Trial) -> Verdict { trial.judge(default) }
 }
 
 u8 is Value {
@@ -26,6 +29,7 @@ u8 is Value {
   fn type_name() -> Text { "u8" }
   fn decode(bytes: [u8], default: u8) -> u8 { bytes[0] ^ default }
   fn encode(self, default: u8, edit bytes: [u8]) { bytes[0] = self ^ default }
+  fn stand_trial(_default: u8, edit _trial: Trial) -> Verdict { :exempt }
 }
 
 u16 is Value {
@@ -34,6 +38,7 @@ u16 is Value {
   fn type_name() -> Text { "u16" }
   fn decode(bytes: [u8], default: u16) -> u16 { bytes.load_le16(0) ^ default }
   fn encode(self, default: u16, edit bytes: [u8]) { bytes.store_le16(0, self ^ default) }
+  fn stand_trial(_default: u16, edit _trial: Trial) -> Verdict { :exempt }
 }
 
 u32 is Value {
@@ -42,6 +47,7 @@ u32 is Value {
   fn type_name() -> Text { "u32" }
   fn decode(bytes: [u8], default: u32) -> u32 { bytes.load_le32(0) ^ default }
   fn encode(self, default: u32, edit bytes: [u8]) { bytes.store_le32(0, self ^ default) }
+  fn stand_trial(_default: u32, edit _trial: Trial) -> Verdict { :exempt }
 }
 
 u64 is Value {
@@ -50,6 +56,7 @@ u64 is Value {
   fn type_name() -> Text { "u64" }
   fn decode(bytes: [u8], default: u64) -> u64 { bytes.load_le64(0) ^ default }
   fn encode(self, default: u64, edit bytes: [u8]) { bytes.store_le64(0, self ^ default) }
+  fn stand_trial(_default: u64, edit _trial: Trial) -> Verdict { :exempt }
 }
 
 i32 is Value {
@@ -58,6 +65,7 @@ i32 is Value {
   fn type_name() -> Text { "i32" }
   fn decode(bytes: [u8], default: i32) -> i32 { i32.wrap(bytes.load_le32(0)) ^ default }
   fn encode(self, default: i32, edit bytes: [u8]) { bytes.store_le32(0, u32.wrap(self ^ default)) }
+  fn stand_trial(_default: i32, edit _trial: Trial) -> Verdict { :exempt }
 }
 
 Int is Value {
@@ -66,6 +74,7 @@ Int is Value {
   fn type_name() -> Text { "Int" }
   fn decode(bytes: [u8], default: Int) -> Int { Int.wrap(bytes.load_le64(0)) ^ default }
   fn encode(self, default: Int, edit bytes: [u8]) { bytes.store_le64(0, u64.wrap(self ^ default)) }
+  fn stand_trial(_default: Int, edit _trial: Trial) -> Verdict { :exempt }
 }
 
 // The XOR of two floats has to stay an integer. It's often the pattern of a NaN, as for 1.0 and
@@ -76,6 +85,7 @@ F32 is Value {
   fn type_name() -> Text { "F32" }
   fn decode(bytes: [u8], default: F32) -> F32 { F32.from_bits(bytes.load_le32(0) ^ default.bits()) }
   fn encode(self, default: F32, edit bytes: [u8]) { bytes.store_le32(0, @bits() ^ default.bits()) }
+  fn stand_trial(_default: F32, edit _trial: Trial) -> Verdict { :exempt }
 }
 
 F64 is Value {
@@ -84,6 +94,7 @@ F64 is Value {
   fn type_name() -> Text { "F64" }
   fn decode(bytes: [u8], default: F64) -> F64 { F64.from_bits(bytes.load_le64(0) ^ default.bits()) }
   fn encode(self, default: F64, edit bytes: [u8]) { bytes.store_le64(0, @bits() ^ default.bits()) }
+  fn stand_trial(_default: F64, edit _trial: Trial) -> Verdict { :exempt }
 }
 
 // An array, such as a name or a gain for each channel, is one field, and is never sent in part.
@@ -107,6 +118,23 @@ Array<T: Value + Plain, n> is Value {
       self[i].encode(default[i], edit bytes[i * T.width..(i + 1) * T.width])
     }
   }
+
+  // Each item is judged alone, since one sound item would make all of the array's values differ.
+  fn stand_trial(default: [T; n], edit trial: Trial) -> Verdict {
+    for item in default {
+      verdict = T.stand_trial(item, edit trial)
+      if verdict != :passed { return verdict }
+    }
+
+    :passed
+  }
+}
+
+// A field's default, as its layout keeps it.
+fn default_bytes<T: Value>(default: T) -> List<u8> {
+  var bytes = List.filled(T.width, u8(0))
+  default.encode(T.zero, edit bytes)
+  bytes
 }
 
 // Whether a field's default is written as zeros, over whatever was there, and zeros read as it.

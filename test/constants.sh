@@ -50,3 +50,6 @@ expect_stopped() {
 expect_built 'number' 'mono'
 expect_stopped 'if number > 2 { panic("no such mode") } else { number }' 'mono' 'no such mode'
 expect_stopped 'if number > 2 { 0 } else { number }' 'mono' 'patterns of bytes'
+
+# Trying every item of this would take more steps than the compiler allows a constant.
+expect_built 'number' '[[mono; 2]; 100_000]'

@@ -61,6 +61,21 @@ Level is Value {
   fn encode(self, default: Level, edit bytes: [u8]) { bytes[0] = @number ^ default.number }
 }
 
+// This reads both fe fe and ff ff as its highest value, whose two bytes differ.
+data Pitch { number: u16 }
+
+Pitch is Value {
+  width = 2
+  zero = Pitch { number: 0 }
+  fn type_name() -> Text { "Pitch" }
+
+  fn decode(bytes: [u8], default: Pitch) -> Pitch {
+    Pitch { number: min(u16.decode(bytes, default.number), 0xfe00) }
+  }
+
+  fn encode(self, default: Pitch, edit bytes: [u8]) { @number.encode(default.number, edit bytes) }
+}
+
 // This keeps any other number.
 type Mode = mono | stereo | quad | other(u8)
 
@@ -104,6 +119,16 @@ Gain is Value {
   fn encode(self, default: Gain, edit bytes: [u8]) { @factor.encode(default.factor, edit bytes) }
 }
 
+data Marker {}
+
+Marker is Value {
+  width = 0
+  zero = Marker {}
+  fn type_name() -> Text { "Marker" }
+  fn decode(_bytes: [u8], default: Marker) -> Marker { default }
+  fn encode(self, _default: Marker, edit _bytes: [u8]) {}
+}
+
 fn can_declare<T: Value + Plain>(default: T) -> Bool {
   tasks.isolated(() => field("mode", default)) succeeds
 }
@@ -120,9 +145,10 @@ test "a mode that panics on a number that it doesn't know can't be declared" {
 }
 
 test "a type that reads one number as another can't be declared" {
-  sim.allow_panics(2)
+  sim.allow_panics(3)
   expect not can_declare(Lenient { channels: each(Channels.all) })
   expect not can_declare(Level { number: 0 })
+  expect not can_declare(Pitch { number: 0 })
 }
 
 test "nor can an array of either" {
@@ -144,6 +170,7 @@ test "a type that holds a float can be declared, though a NaN isn't written as i
 }
 
 test "a field of no bytes can be declared" {
+  expect can_declare(Marker {})
   expect can_declare([u8(0); 0]) and can_declare([Mode.stereo; 0])
   expect can_declare([Strict<1> { channels: :mono }; 0])
   expect can_declare([[Strict<1> { channels: :mono }; 0]; 2])

@@ -95,6 +95,18 @@ test "one number that's misread is found, whichever it is" {
   }
 }
 
+test "a mistake in writing doesn't hide one in reading" {
+  sim.allow_panics(1)
+  misread = Slip { number: 200, mistake: :is_read_as(100), only_for: none }
+  miswritten = Slip {
+    number: 100,
+    mistake: each(Mistake.is_not_written, Mistake.is_written_as(200)),
+    only_for: none,
+  }
+
+  with Flaws = Slips { slips: [misread, miswritten] } { expect not try_field(Dial { number: 9 }) }
+}
+
 test "an array's items are each tried with their own default" {
   sim.allow_panics(1)
   var default = [[Dial { number: 1 }; 2]; 2]
