@@ -33,9 +33,17 @@ fn main() {
 
   // A reply goes into space that the caller offers.
   var space = old_side.blank()
-  Console.print("{request.reply_into(edit space)}")  // trimmed
+  fit = request.reply_into(edit space) catch refusal {
+    // Tell the caller, who mustn't read the space.
+    Console.print("no answer: {refusal}")
+    return
+  }
+
+  Console.print("{fit}: {old_side.read(space).root().get(sample_rate)} Hz")  // trimmed: 96000 Hz
 }
 ```
+
+**If a reply is refused, the refusal must reach the caller some other way, and the caller must then not read the space.** Use the call's return code, for example. A refused reply leaves the space untouched, and a blank has the same bytes as a reply of defaults. So a host that read it would be told that every field was answered, and has its default.
 
 demo/main.stet goes on to extensions, refusals and replies in both directions.
 
@@ -46,7 +54,7 @@ demo/main.stet goes on to extensions, refusals and replies in both directions.
 | Build a request or an answer | `Message(root)`, `add(layout, :required)` or `:optional`, `set(field, value)`, `bytes()` |
 | Read a block | `schema.read(bytes)`, then `root()`, `extension(layout)` and `skipped()`. A record has `get(field)` and `has(field)` |
 | Offer space for a reply, or describe a receiver | `schema.blank()`. A reply changes the space's headers, so copy the blank over it before each call |
-| Reply | `message.reply_into(edit space)`. It's refused if a field that's set in one of the message's required extensions doesn't fit |
+| Reply | `message.reply_into(edit space)`. It's refused if a field that's set in one of the message's required extensions doesn't fit. Tell the caller of any refusal, since the space won't |
 | Reduce a request | `message.reduce_for(description)` |
 | Make a message from a block that you received | `schema.take_over(bytes)` |
 | Look at a message | `has_extension(layout)`, `has(field)`, `get(field)` |
@@ -133,12 +141,14 @@ const answers = Schema(status)
 type RateTooHigh {}
 
 // Runs a plugin at twice the host's sample rate. `space` is what the host offered for the reply.
+// If this fails, the host has to be told, and mustn't read `space`.
 fn oversample<E>(request: [u8], edit space: [u8], plugin: fn([u8], edit [u8]) fails E) -> Fit {
   var passed = requests.take_over(request)
   doubled = passed.get(sample_rate).checked_mul(2) else fail RateTooHigh {}
   passed.set(sample_rate, doubled)
 
-  // The plugin is offered a copy of the host's own space.
+  // The plugin is offered a copy of the host's own space. It has to fail if it refuses the request
+  // or its reply is refused. That failure goes on to the host, and the copy is never read.
   var plugin_space = copy space
   plugin(passed.bytes(), edit plugin_space)
 

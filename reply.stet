@@ -16,6 +16,9 @@ pub type Fit = whole | trimmed
 // If this message marks an extension required, the reply is refused unless the caller offered it,
 // with room for every field that's set. A record's unknown bytes count as one last field, which is
 // set if any of them isn't zero.
+//
+// A refusal leaves the space as it was, and a blank reads as an answer of defaults. So the caller
+// has to be told some other way, and then mustn't read the space.
 pub fn Message.reply_into(self, edit space: [u8]) -> Fit fails Refusal {
   claim succeeds == (@accepts_offer(old space) and @has_room_for_required(old space))
 

@@ -44,7 +44,12 @@ fn send_reduced(plugin: Schema, request: Message) {
 
 fn ask_status(host: Schema, answer: Message) {
   var space = host.blank()
-  fit = answer.reply_into(edit space)
+  fit = answer.reply_into(edit space) catch refusal {
+    // The host has to be told, and mustn't read the space, which looks like an answer of defaults.
+    Console.print("  refused reply: {refusal}")
+    return
+  }
+
   status = host.read(space).root()
   tail = if status.has(tail_seconds) { "{status.get(tail_seconds)} s" } else { "unknown" }
   Console.print("  {fit.name} reply: latency {status.get(latency)}, tail {tail}")

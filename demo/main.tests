@@ -18,3 +18,12 @@ test "the demo prints each exchange" {
 
     """
 }
+
+test "a host whose reply is refused is told so, and reports no latency" {
+  var answer = Message(status_v2), stdout = FakeStdout.new()
+  answer.set(latency, 64)
+  answer.add(sidechain, :required)
+  with Console = edit stdout { ask_status(old_host, answer) }
+  expect stdout.out.utf8_lossy()
+    == "  refused reply: record kind 3 is required but wasn't offered\n"
+}

@@ -49,6 +49,20 @@ test "a reply that would cut a setting out of a required extension is refused" {
   expect_refused(ambisonic_answer(:required), old_host.blank(), no_room_for_output)
 }
 
+test "a refused reply leaves the same bytes as a whole reply of defaults" {
+  blank = Schema(status_v2, [output_v1]).blank()
+  expect blank.size == 41
+
+  var answer = Message(status_v2), space = copy blank
+  answer.add(output_v2, :required)
+  expect answer.reply_into(edit space) == :whole
+  expect space == blank
+
+  answer.set(latency, 64)
+  answer.set(order, 1)
+  expect_refused(answer, blank, no_room_for_output)
+}
+
 test "a required extension may leave out a field that has its default" {
   var answer = ambisonic_answer(:required), space = old_host.blank()
   answer.set(order, 0)
