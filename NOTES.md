@@ -26,7 +26,6 @@
 - An empty array takes no bytes, so `has` is true for it even if the sender's layout ended just before it.
 - A kind that the receiver knows may appear only once in a block. Unknown optional kinds may repeat, except in a block that's taken over.
 - A flag bit other than "required" is refused on any record, since it may ask for something. The required bit means nothing on the first record.
-- Bytes between records and after the last one are never read or written.
 - A float that isn't a NaN keeps its exact bits, so -0.0 is a change from a default of 0.0. Every NaN reads as a NaN, and is sent as 0x7fc00000, or 0x7ff8000000000000 in an F64. A side that needs a NaN's sign or payload can declare the field as a u32 or a u64 whose default is the float's bits, which is the same on the wire.
 - A handle's default is the declared one, after it's written and read back against the type's `zero`. Declaring a field tries a type's patterns with both. Of an array's items whose defaults are written alike, only the first is tried.
 - A handle fits a layout if the two agree on the name, type and default of its field and of every field before it. Any other handle panics, except that a record's `get` and `has` take one whose field comes after all of the layout's and has a name that the layout lacks, and `get` returns its default. `extension` panics unless the schema has an earlier, the same or a later version of the layout.

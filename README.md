@@ -173,7 +173,7 @@ Taking over allocates, so do it away from the audio thread. It refuses a block o
 
 ## The short form
 
-`message.short_form()` returns a new block, to save or pass on in place of `message.bytes()`. It has all of the message's records, with their order, kinds and marks, and nothing between or after them. Each is cut after its last field that differs from its default, so a record with nothing set is just its header. It works on a message that was built or taken over, is never refused and doesn't change the message. It allocates, so ask for it away from the audio thread.
+`message.short_form()` returns a new block, to save or pass on in place of `message.bytes()`. It has all of the message's records, with their order, kinds and marks, and nothing between or after them. Each is cut after its last field that differs from its default, so a record with nothing set is just its header. It works on a message that was built or taken over, is never refused and doesn't change the message. It allocates, so ask for it away from the audio thread. If you save or queue blocks, keep them apart and check them for damage (see "The format").
 
 **A field that's cut no longer counts as sent or answered.** It reads as its default, and `has` is false for it, even if it was set to its default or came in a block that was taken over. A record's size is also its room, so don't use a short form as the space for a reply, or as a description.
 
@@ -192,6 +192,8 @@ The format is the package's own. A block is one buffer, whose first record is at
 | 16 | The fields, in order, with no padding |
 
 **Each field is stored XOR its default,** so zeros always mean "nothing was asked for". A peer in another language has to do the same. Once a version is published, never change its fields or their defaults. A block carries no hash of the declarations, so two sides that disagree about a published field aren't detected, and read wrong values.
+
+**Bytes between and after the records are never read, and a block has no total length or checksum.** An honest reply can leave a record after its last one, so such bytes aren't refused. If two blocks arrive as one buffer, the first is accepted and the second is ignored, even if it has a required extension. A link that's damaged to zero hides every later record in the same way, and `skipped` lists none of them. So whoever saves or queues blocks must keep them apart and check them for damage, as by storing a length and a checksum with each.
 
 ## What's proved
 
