@@ -2,7 +2,6 @@
 
 ## Open questions
 - Is it enough for rule 14 that a very large field of my own type can be declared at run time? In a constant, trying its patterns can pass the compiler's limit of a billion steps, as it does for an array with 50,000 different defaults, or a single type of 128 KiB. Avoiding that would mean leaving some of them untried.
-- Is it all right that a short form keeps all of a record's unknown bytes if any of them isn't zero? The ticket asks for the zeros at their end to go, but those may be the top bytes of a field that's set, and a wrapper can't tell. Frames of 513 is stored as 01 00, and a plugin that accepts that refuses a record that ends after the 01, which would break rule 8. Cutting there safely would take a change to the format or to what `read` accepts.
 
 ## Rules that must always hold
 1. A setting that I changed is never silently ignored. If a record that the receiver knows has anything but zeros past the fields that it knows, the call is refused.
