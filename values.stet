@@ -17,6 +17,8 @@ pub trait Value {
   // Both of these are given exactly `width` bytes. `encode` has to write all of them, and `decode`
   // has to undo it. `decode` may be given any pattern, and has to keep one that it doesn't know.
   decode(bytes: [u8], default: Self) -> Self
+    require bytes.size >= Self.width
+
   encode(self, default: Self, edit bytes: [u8])
 
   // How `field` judges the type. Its types are private, so that a user's line can't replace it.
