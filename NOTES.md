@@ -1,23 +1,17 @@
 # Notes
 
-## Open questions
-- Is it enough for rule 14 that a very large field of my own type can be declared at run time? In a constant, trying its patterns can pass the compiler's limit of a billion steps, as it does for an array with 50,000 different defaults, or a single type of 128 KiB. Avoiding that would mean leaving some of them untried.
-
 ## Rules that must always hold
 1. A setting that I changed is never silently ignored. If a record that the receiver knows has anything but zeros past the fields that it knows, the call is refused.
 2. An extension that the receiver doesn't know is refused if I marked it required, and otherwise skipped.
 3. A field that the sender was too old to send reads as its default, and every other field reads as it was set. Setting one field never changes another.
-4. A reply changes nothing outside the records that I offered, and never writes part of a field. A refused reply changes nothing at all.
-5. The older receiver accepts a request that was reduced for it, and everything that it won't see is in the list of losses.
-6. No bytes from the other side can make reading or replying crash, hang or allocate, or make reducing crash or hang.
-7. If my reply goes through, it holds every field that I set in an extension that I marked required.
-8. Passing a block on loses nothing. Apart from what I set or add, the next receiver reads or refuses it just as it would the original. That goes for a short form too, except that a default which was cut counts as not sent.
-9. A setting that a reduction or a reply leaves out is reported, and a reply never writes part of a field, whether or not I know that field.
-10. No bytes can make taking over crash or hang. Looking, setting, sending and replying never allocate.
-11. Every field that I know has the same value in the short form as in the message.
-12. Asking for the short form doesn't change the message, and it's never longer than the usual block.
-13. Once a field of a one-byte type of my own is declared, no byte from the other side can make getting it panic, and no two bytes read as the same value.
-14. A type that stores its default as zeros, and reads and writes every pattern faithfully, can always be declared.
+4. A reply changes nothing outside the records that I offered, and never writes part of a field, whether or not the side that replies knows that field. A refused reply changes nothing at all.
+5. The older receiver accepts a request that was reduced for it, and everything that it won't see is in the list of losses. A reply that leaves out a setting reports that too. Both hold whether or not I know the field.
+6. If my reply goes through, it holds every field that I set in an extension that I marked required.
+7. No bytes from the other side can make reading, replying, reducing or taking over crash or hang. Reading, looking, setting, sending and replying never allocate.
+8. Passing a block on loses nothing. Apart from what I set or add, the next receiver reads or refuses it just as it would the original. That goes for a short form too, in which every field has the same value as in the message, though a default that was cut counts as not sent.
+9. Asking for the short form doesn't change the message, and it's never longer than the usual block.
+10. Once a field of a one-byte type of my own is declared, no byte from the other side can make getting it panic, and no two bytes read as the same value.
+11. A type that stores its default as zeros, and reads and writes every pattern faithfully, can always be declared at run time.
 
 ## Other rules
 - A size that ends inside a known field is accepted only if the field's bytes up to there are zeros. The field then counts as not sent.
@@ -41,6 +35,6 @@
 - Setting a field that a record doesn't hold grows the record to that field's end, even if the value is the default. Nothing else grows a record.
 - A message's `get`, `has` and `set` panic on a handle whose record the message lacks, or whose field its layout lacks. `has_extension` goes by kind alone and never panics, so it's true just when `add` would panic for a repeat.
 - A reduction keeps unknown bytes up to the description's size. If any that it cuts isn't zero, that's one loss, after the record's named losses and with its mark.
-- Rules 4, 5 and 9 take it that a sender's size doesn't end inside a field that's set and that the wrapper doesn't know. README.md gives that limit.
+- Rules 4 and 5 take it that a sender's size doesn't end inside a field that's set and that the wrapper doesn't know. README.md gives that limit.
 - In a reply, a record's unknown bytes count as one last field, which is set if any of them isn't zero.
 - A short form goes by a field's bytes. So where a default is a NaN, it keeps a NaN with other bits that came in a block that was taken over.
