@@ -3,10 +3,9 @@
 import paramblock { Field, Message, Schema, Value, field }
 import sim
 import tasks
-import ./studio { raw }
-import ./wrapped { setup_v1, setup_v3, sample_rate, gain, frames, sidechain, bus }
-import ./wrapped { output_v1, output_v2, channels, order }
-import ./wrapped { old_wrapper, new_plugin, new_request, old_request }
+import ./blocks { raw, junk }
+import ./studio { setup_v1, setup_v3, sample_rate, gain, frames, sidechain_v1, bus, output_v1 }
+import ./studio { output_v2, channels, order, old_wrapper, new_plugin, new_request, old_request }
 
 const new_wrapper = Schema(setup_v3)
 
@@ -18,25 +17,25 @@ test "a wrapper changes one setting, and the plugin reads all the others" {
   block = new_plugin.read(passed.bytes())
   setup = block.root()
   expect setup.get(sample_rate) == 88_200 and setup.get(gain) == 0.5 and setup.get(frames) == 256
-  expect block.extension(sidechain)?.get(bus) == 2
+  expect block.extension(sidechain_v1)?.get(bus) == 2
   output = try block.extension(output_v2)
   expect output.get(channels) == 4 and output.get(order) == 1
 }
 
 test "a message that was built can be looked at too" {
   request = old_request()
-  expect request.has_extension(sidechain) and not request.has_extension(output_v1)
+  expect request.has_extension(sidechain_v1) and not request.has_extension(output_v1)
   expect request.has(bus) and request.get(bus) == 2
   expect Message(setup_v3).has(frames) and Message(setup_v3).get(frames) == 512
 }
 
 test "a message has the extensions that its schema doesn't know, so they can't be added again" {
   sim.allow_panics(1)
-  expect old_wrapper.take_over(old_request().bytes()).has_extension(sidechain)
+  expect old_wrapper.take_over(old_request().bytes()).has_extension(sidechain_v1)
   expect not old_wrapper.take_over(old_request().bytes()).has_extension(output_v1)
   expect tasks.isolated(() => {
     var passed = old_wrapper.take_over(old_request().bytes())
-    passed.add(sidechain, :optional)
+    passed.add(sidechain_v1, :optional)
   }) fails tasks.StopReport { .. }
 }
 
@@ -77,19 +76,18 @@ test "setting such a field grows its record to that field's end" {
 
   block = new_plugin.read(passed.bytes())
   expect block.root().get(gain) == 0.5 and not block.root().has(frames)
-  expect block.extension(sidechain)?.get(bus) == 2
+  expect block.extension(sidechain_v1)?.get(bus) == 2
 }
 
 test "setting a default grows a record too, and the fields in between have their defaults" {
-  junk = List.filled(6, u8(0xee))
-  bytes = each(copy old_request().bytes(), raw(1, [0, 0, 0, 0], next: 26) + junk + raw(3, [2]))
+  bytes = each(copy old_request().bytes(), raw(1, [0, 0, 0, 0], next: 26) + junk(6) + raw(3, [2]))
   var passed = new_wrapper.take_over(bytes)
   passed.set(frames, 512)
   expect passed.bytes().le32(0) == 26
 
   block = new_plugin.read(passed.bytes())
   expect block.root().has(gain) and block.root().get(gain) == 1.0
-  expect block.extension(sidechain)?.get(bus) == 2
+  expect block.extension(sidechain_v1)?.get(bus) == 2
 
   passed.set(gain, 0.5)
   expect passed.bytes().le32(0) == 26
@@ -103,13 +101,13 @@ test "an extension that's added comes last" {
   expect passed.bytes().ends_with(raw(5, [6], flags: 1))
 
   block = new_plugin.read(passed.bytes())
-  expect block.extension(sidechain)?.get(bus) == 2
+  expect block.extension(sidechain_v1)?.get(bus) == 2
   expect block.extension(output_v1)?.get(channels) == 4
 }
 
 test "a record can still grow once an extension has been added behind it" {
   var passed = new_wrapper.take_over(raw(1, []))
-  passed.add(sidechain, :optional)
+  passed.add(sidechain_v1, :optional)
   passed.set(bus, 2)
   expect passed.bytes().le32(0) == 16
 

@@ -1,7 +1,7 @@
 // A block has no total length or checksum, and what follows its last record is never read.
 
 import paramblock { Message, Schema }
-import ./wrapped { setup_v1, output_v1, channels }
+import ./studio { setup_v1, output_v1, channels }
 
 const old_plugin = Schema(setup_v1)
 

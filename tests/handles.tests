@@ -3,14 +3,13 @@
 import paramblock { Field, FieldSpec, Layout, Message, Schema, Value, field }
 import sim
 import tasks
+import ./studio { setup_v1, setup_v2, setup_v3, gain, frames }
 
-const rate = field("rate", u32(48_000))
-const gain = field("gain", F32(1.0))
+// The first two fields of `setup`, to declare its forks with.
+const rate_spec = field("sample_rate", u32(48_000))
+const gain_spec = field("gain", F32(1.0))
 const root = Layout(9, "root", [])
-const v1 = Layout(1, "setup", [rate])
-const v2 = v1.followed_by([gain])
-const v3 = v2.followed_by([field("pan", u8(64))])
-const fork = v1.followed_by([field("bypass", u32(0))])
+const fork = setup_v1.followed_by([field("bypass", u32(0))])
 
 fn set_in<T: Value>(layout: Layout, handle: Field<T>) {
   var message = Message(layout)
@@ -39,40 +38,40 @@ fn expect_refused_by_v2<T: Value + Plain>(fields: [FieldSpec], name: Str) {
   sim.allow_panics(4)
   other = Layout(1, "setup", fields)
   handle = other.field<T>(name)
-  expect tasks.isolated(() => set_in(v2, handle)) fails tasks.StopReport { .. }
-  expect tasks.isolated(() => get_from(v2, handle)) fails tasks.StopReport { .. }
-  expect tasks.isolated(() => is_in(v2, handle)) fails tasks.StopReport { .. }
-  expect tasks.isolated(() => finds_extension(v2, other)) fails tasks.StopReport { .. }
+  expect tasks.isolated(() => set_in(setup_v2, handle)) fails tasks.StopReport { .. }
+  expect tasks.isolated(() => get_from(setup_v2, handle)) fails tasks.StopReport { .. }
+  expect tasks.isolated(() => is_in(setup_v2, handle)) fails tasks.StopReport { .. }
+  expect tasks.isolated(() => finds_extension(setup_v2, other)) fails tasks.StopReport { .. }
 }
 
 test "a handle from a fork can't change the field that's in its place" {
   sim.allow_panics(1)
   expect tasks.isolated(() => {
-    var message = Message(v2)
+    var message = Message(setup_v2)
     message.set(fork.field<u32>("bypass"), 1)
   }) fails tasks.StopReport { .. }
 }
 
 test "a handle is refused if its field differs in name, type or default" {
-  expect_refused_by_v2<u32>([rate, field("bypass", u32(0))], "bypass")
-  expect_refused_by_v2<F32>([rate, field("trim", F32(1.0))], "trim")
-  expect_refused_by_v2<u32>([rate, field("gain", F32(1.0).bits())], "gain")
-  expect_refused_by_v2<F32>([rate, field("gain", F32(0.5))], "gain")
+  expect_refused_by_v2<u32>([rate_spec, field("bypass", u32(0))], "bypass")
+  expect_refused_by_v2<F32>([rate_spec, field("trim", F32(1.0))], "trim")
+  expect_refused_by_v2<u32>([rate_spec, field("gain", F32(1.0).bits())], "gain")
+  expect_refused_by_v2<F32>([rate_spec, field("gain", F32(0.5))], "gain")
 }
 
 test "a handle is refused if the fields before it differ" {
-  expect_refused_by_v2<F32>([field("frames", u32(512)), gain], "gain")
-  expect_refused_by_v2<F32>([gain, rate], "gain")
-  expect_refused_by_v2<u32>([rate, field("a", u8(0)), field("b", u32(0))], "b")
+  expect_refused_by_v2<F32>([field("frames", u32(512)), gain_spec], "gain")
+  expect_refused_by_v2<F32>([gain_spec, rate_spec], "gain")
+  expect_refused_by_v2<u32>([rate_spec, field("a", u8(0)), field("b", u32(0))], "b")
 }
 
 test "a handle that an inserted field moved past the schema's end is refused" {
   sim.allow_panics(1)
-  var request = Message(v2)
-  request.set(v2.field<F32>("gain"), 0.0)
+  var request = Message(setup_v2)
+  request.set(gain, 0.0)
 
-  schema = Schema(v2)
-  moved = v1.followed_by([field("channels", u32(2)), gain]).field<F32>("gain")
+  schema = Schema(setup_v2)
+  moved = setup_v1.followed_by([field("channels", u32(2)), gain_spec]).field<F32>("gain")
   expect tasks.isolated(
     () => schema.read(request.bytes()).root().get(moved)
   ) fails tasks.StopReport { .. }
@@ -81,36 +80,39 @@ test "a handle that an inserted field moved past the schema's end is refused" {
 test "a handle from a fork with fewer but wider fields is refused" {
   sim.allow_panics(2)
   narrow = Layout(1, "setup", [field("bus", u8(0)), field("mode", u8(0)), field("mute", u8(0))])
-  pan = v1.followed_by([field("pan", u8(64))]).field<u8>("pan")
+  pan = setup_v1.followed_by([field("pan", u8(64))]).field<u8>("pan")
   expect tasks.isolated(() => get_from(narrow, pan)) fails tasks.StopReport { .. }
   expect tasks.isolated(() => is_in(narrow, pan)) fails tasks.StopReport { .. }
 }
 
 test "a handle for a field that two layouts share works with both" {
-  var message = Message(v2)
-  message.set(each(v1, v3, fork).field<u32>("rate"), 96_000)
-  message.set(Layout(1, "declared again", [rate, gain]).field<F32>("gain"), 0.5)
+  var message = Message(setup_v2)
+  message.set(each(setup_v1, setup_v3, fork).field<u32>("sample_rate"), 96_000)
+  message.set(Layout(1, "declared again", [rate_spec, gain_spec]).field<F32>("gain"), 0.5)
 
-  schema = Schema(v2)
+  schema = Schema(setup_v2)
   setup = schema.read(message.bytes()).root()
-  expect setup.get(each(v1, v3, fork).field<u32>("rate")) == 96_000
-  expect setup.get(v3.field<F32>("gain")) == 0.5
+  expect setup.get(each(setup_v1, setup_v3, fork).field<u32>("sample_rate")) == 96_000
+  expect setup.get(setup_v3.field<F32>("gain")) == 0.5
 }
 
 test "a handle that's newer than the schema reads as its default" {
-  expect get_from(each(v1, v2), v3.field<u8>("pan")) == 64
+  expect get_from(each(setup_v1, setup_v2), frames) == 512
 }
 
 test "an extension can be asked for by any of its versions" {
   empty = Layout(1, "setup", [])
-  expect finds_extension(each(empty, v1, v2, v3), each(empty, v1, v2, v3))
+  expect finds_extension(
+    each(empty, setup_v1, setup_v2, setup_v3),
+    each(empty, setup_v1, setup_v2, setup_v3),
+  )
 }
 
 test "a handle of another kind is refused" {
   sim.allow_panics(2)
-  handle = Layout(2, "setup", [rate]).field<u32>("rate")
-  expect tasks.isolated(() => get_from(v1, handle)) fails tasks.StopReport { .. }
-  expect tasks.isolated(() => is_in(v1, handle)) fails tasks.StopReport { .. }
+  handle = Layout(2, "setup", [rate_spec]).field<u32>("sample_rate")
+  expect tasks.isolated(() => get_from(setup_v1, handle)) fails tasks.StopReport { .. }
+  expect tasks.isolated(() => is_in(setup_v1, handle)) fails tasks.StopReport { .. }
 }
 
 // There are few names, so that two layouts often have one in different places.

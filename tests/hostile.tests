@@ -2,14 +2,15 @@
 // README.md.
 
 import paramblock { Message, Need, Schema }
-import ./studio { raw, old_side, new_side, setup_v2, rate, gain, sidechain_v2, label, surround }
+import ./blocks { raw, junk }
+import ./studio { setup_v4, sample_rate, gain, sidechain_v2, label, surround, old_side, new_side }
 
 // Where the fields end in the kinds that `new_side` knows, starting with the header.
 fn field_ends(kind: Int) -> List<Int>? {
   match kind {
-    1 => [16, 20, 22, 26, 34]
-    2 => [16, 17, 25]
-    66 => [16, 20]
+    1 => [16, 20, 24, 26, 34]
+    3 => [16, 17, 25]
+    67 => [16, 20]
     else => none
   }
 }
@@ -53,7 +54,7 @@ fn plain_chain_where(bytes: [u8], is_known: fn(Int) -> Bool) -> List<PlainRecord
 }
 
 fn plain_accepts(bytes: [u8]) -> Bool {
-  for record in plain_chain(bytes, [1, 2, 66]) else return false {
+  for record in plain_chain(bytes, [1, 3, 67]) else return false {
     ends = field_ends(record.kind) else continue
     end = ends.filter(each => each <= record.size).last() else panic("no header")
     if bytes[record.at + end..record.at + record.size].any(byte => byte != 0) { return false }
@@ -62,10 +63,10 @@ fn plain_accepts(bytes: [u8]) -> Bool {
   true
 }
 
-// The space after a reply with `answer`, which has kinds 1 and 2, or none if it's refused.
+// The space after a reply with `answer`, which has kinds 1 and 3, or none if it's refused.
 fn plain_reply(answer: [u8], space: [u8]) -> List<u8>? {
-  answers = plain_chain(answer, [1, 2]) else panic("a bad answer")
-  slots = (try plain_chain(space, [1, 2])).filter(slot => slot.kind == 1 or slot.kind == 2)
+  answers = plain_chain(answer, [1, 3]) else panic("a bad answer")
+  slots = (try plain_chain(space, [1, 3])).filter(slot => slot.kind == 1 or slot.kind == 3)
   if answers.any(r => r.flags == 1 and not slots.any(slot => slot.kind == r.kind)) { return none }
 
   var after = copy space
@@ -120,10 +121,10 @@ fn plain_short_form(sent: [u8]) -> List<u8> {
 
 // Random bytes are almost never a chain, so the tests build one and then damage it.
 table Kind        | number: u32 {
-  sidechain       | 2
-  surround        | 66
+  sidechain       | 3
+  surround        | 67
   unknown         | 9
-  another_unknown | 130
+  another_unknown | 131
   root            | 1
 }
 
@@ -140,7 +141,7 @@ fn Body.bytes(self) -> List<u8> {
 fn damaged_block(root: Body, pieces: [Piece], damage: Damage) -> List<u8> {
   var bytes = raw(1, root.bytes()), last_at = 0
   for piece in pieces {
-    bytes.grow_by(piece.gap, 0xee)
+    bytes.extend(junk(piece.gap))
     bytes.store_le32(last_at + 8, u32(bytes.size))
     last_at = bytes.size
     bytes.extend(
@@ -164,17 +165,17 @@ fn expect_read_as_plainly(bytes: [u8]) {
   }
 
   expect plain_accepts(bytes)
-  records = plain_chain(bytes, [1, 2, 66]) else panic("no chain")
+  records = plain_chain(bytes, [1, 3, 67]) else panic("no chain")
   expect block.skipped().map(kind => Int(kind))
     == records.map(r => r.kind).filter(kind => field_ends(kind) is none)
-  expect (block.extension(surround) is not none) == records.any(r => r.kind == 66)
-  expect block.root().get(rate)
+  expect (block.extension(surround) is not none) == records.any(r => r.kind == 67)
+  expect block.root().get(sample_rate)
     == if records[0].size >= 20 { word(bytes, 16) ^ 48_000 } else { 48_000 }
 }
 
 fn expect_replied_as_plainly(offer: [u8], need: Need) {
-  var answer = Message(setup_v2), space = copy offer
-  answer.set(rate, 0xffff_ffff)
+  var answer = Message(setup_v4), space = copy offer
+  answer.set(sample_rate, 0xffff_ffff)
   answer.set(gain, 3.0)
   answer.add(sidechain_v2, need)
   answer.set(label, [u8('k'); 8])
@@ -187,47 +188,48 @@ fn expect_replied_as_plainly(offer: [u8], need: Need) {
     expect space == offer
   }
 
-  if plain_chain(offer, [1, 2]) is none {
+  if plain_chain(offer, [1, 3]) is none {
     expect answer.reduce_for(offer) fails _
   } else {
     expect answer.reduce_for(offer) succeeds
   }
 }
 
-// What a receiver makes of a block, in words.
-fn reading_of(receiver: Schema, bytes: [u8]) -> Text {
-  block = receiver.read(bytes) catch refusal { return "{refusal}" }
-  setup = block.root()
-  sidechain =
-    block.extension(sidechain_v2).map(found => "{found.has(label)} {found.get(label).load_le64(0)}")
-  "{setup.get(rate)} {setup.has(gain)} {setup.get(gain).bits()} {sidechain else "-"} {block.skipped()}"
-}
-
-// The same, without which fields were sent.
+// A receiver's refusal of a block, or the values that it reads there, in words.
 fn values_in(receiver: Schema, bytes: [u8]) -> Text {
   block = receiver.read(bytes) catch refusal { return "{refusal}" }
   setup = block.root()
   sidechain = block.extension(sidechain_v2).map(found => found.get(label).load_le64(0).hex(16))
-  "{setup.get(rate)} {setup.get(gain).bits()} {sidechain else "-"} {block.skipped()}"
+  "{setup.get(sample_rate)} {setup.get(gain).bits()} {sidechain else "-"} {block.skipped()}"
+}
+
+// Which of those values were sent, or none if the block is refused.
+fn sent_in(receiver: Schema, bytes: [u8]) -> (Bool, Bool?)? {
+  block = receiver.read(bytes) catch _ { return none }
+  (block.root().has(gain), block.extension(sidechain_v2)?.has(label))
+}
+
+fn expect_read_alike(receiver: Schema, original: [u8], passed: Message) {
+  values = values_in(receiver, original)
+  expect values_in(receiver, passed.bytes()) == values
+  expect sent_in(receiver, passed.bytes()) == sent_in(receiver, original)
+  expect values_in(receiver, passed.short_form()) == values
 }
 
 fn expect_taken_over_as_plainly(bytes: [u8]) {
   if plain_take_over(bytes) is some(sent) {
-    expect new_side.take_over(bytes).bytes() == sent
-    expect reading_of(new_side, sent) == reading_of(new_side, bytes)
-    expect reading_of(old_side, sent) == reading_of(old_side, bytes)
-
-    short = new_side.take_over(bytes).short_form()
+    taken = new_side.take_over(bytes)
+    short = taken.short_form()
+    expect taken.bytes() == sent
     expect short == plain_short_form(sent) and short.size <= bytes.size
-    expect values_in(new_side, short) == values_in(new_side, bytes)
-    expect values_in(old_side, short) == values_in(old_side, bytes)
+    expect_read_alike(new_side, bytes, taken)
+    expect_read_alike(old_side, bytes, taken)
   } else {
     expect new_side.take_over(bytes) fails _
   }
 
   passed = old_side.take_over(bytes) catch _ { return }
-  expect reading_of(new_side, passed.bytes()) == reading_of(new_side, bytes)
-  expect values_in(new_side, passed.short_form()) == values_in(new_side, bytes)
+  expect_read_alike(new_side, bytes, passed)
 }
 
 test "a damaged block is treated as the plain versions treat it" (

@@ -2,7 +2,7 @@
 // answers that the same message gives if it's built.
 
 import paramblock { Layout, Message, Schema, field }
-import ./studio { raw }
+import ./blocks { raw, junk }
 
 const record_count = 70
 const layouts = List.filled_by(record_count, i => layout_at(i))
@@ -63,7 +63,7 @@ fn changed_offer(changes: [Change]) -> List<u8> {
   var offer = List<u8>()
   for i, slot in slots {
     next = if i + 1 < slots.size { offer.size + 16 + slot.room } else { 0 }
-    offer.extend(raw(slot.kind, List.filled(slot.room, u8(0xee)), u32(next), slot.flags))
+    offer.extend(raw(slot.kind, junk(slot.room), u32(next), slot.flags))
   }
 
   offer

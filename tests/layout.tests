@@ -1,14 +1,14 @@
 import paramblock { Layout, Value, field }
-import ./studio { setup_v1, setup_v2, rate, channels, gain, position }
+import ./studio { setup_v1, setup_v4, sample_rate, gain, frames, position }
 
 test "fields follow the header with no padding" {
-  expect [rate.offset, channels.offset, gain.offset, position.offset] == [16, 20, 22, 26]
-  expect setup_v1.size == 22 and setup_v2.size == 34
+  expect [sample_rate.offset, gain.offset, frames.offset, position.offset] == [16, 20, 24, 26]
+  expect setup_v1.size == 20 and setup_v4.size == 34
   expect Layout(7, "marker", []).size == 16
 }
 
 test "a later version keeps the kind, and the earlier fields' places and defaults" {
-  later = setup_v2.field<u32>("rate")
+  later = setup_v4.field<u32>("sample_rate")
   expect later.kind == 1 and later.offset == 16 and later.default == 48_000
 }
 
@@ -42,11 +42,11 @@ test "a handle has its field's default" (
 }
 
 test "mistakes in declaring or looking up a field are refused" {
-  expect setup_v1.followed_by([field("rate", u8(0))]) fails :repeated_field("rate")
+  expect setup_v1.followed_by([field("sample_rate", u8(0))]) fails :repeated_field("sample_rate")
   expect Layout(1, "twice", [field("a", 0), field("a", 0)]) fails :repeated_field("a")
   expect setup_v1.field<F32>("gain") fails :no_such_field("gain")
-  expect setup_v2.field<u32>("gain") fails :wrong_type("gain")
-  expect setup_v2.field<[u8; 4]>("rate") fails :wrong_type("rate")
+  expect setup_v4.field<u32>("gain") fails :wrong_type("gain")
+  expect setup_v4.field<[u8; 4]>("sample_rate") fails :wrong_type("sample_rate")
 }
 
 const one_of_each = [

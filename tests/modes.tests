@@ -3,7 +3,7 @@
 import paramblock { Layout, Schema, Value, field }
 import sim
 import tasks
-import ./studio { raw }
+import ./blocks { raw }
 
 type Channels = mono | stereo | quad
 

@@ -1,10 +1,9 @@
 // A wrapper reduces a request that it took over, for a plugin that's older than the host.
 
 import paramblock { Loss, Schema }
-import ./studio { raw }
-import ./wrapped { setup_v1, setup_v2, setup_v3, gain, frames, sidechain, bus }
-import ./wrapped { output_v1, output_v2, channels, order }
-import ./wrapped { old_wrapper, new_plugin, new_request, old_request }
+import ./blocks { raw }
+import ./studio { setup_v1, setup_v2, setup_v3, gain, frames, sidechain_v1, bus, output_v1 }
+import ./studio { output_v2, channels, order, old_wrapper, new_plugin, new_request, old_request }
 
 fn texts(losses: [Loss]) -> List<Text> { losses.map(loss => "{loss}") }
 
@@ -39,11 +38,11 @@ test "cutting unknown bytes that are zeros loses nothing" {
   request.set(frames, 512)
   request.set(order, 0)
 
-  plugin = Schema(setup_v2, [sidechain, output_v1])
+  plugin = Schema(setup_v2, [sidechain_v1, output_v1])
   reduction = old_wrapper.take_over(request.bytes()).reduce_for(plugin.blank())
   :complete(bytes) = reduction else panic("not complete")
   expect bytes.size == 58
-  expect plugin.read(bytes).extension(sidechain)?.get(bus) == 2
+  expect plugin.read(bytes).extension(sidechain_v1)?.get(bus) == 2
 }
 
 test "a required extension of unknown kind is never dropped" {
@@ -54,7 +53,7 @@ test "a required extension of unknown kind is never dropped" {
 }
 
 test "a record's unknown fields are listed after its named ones" {
-  plugin = Schema(setup_v1, [sidechain, output_v2])
+  plugin = Schema(setup_v1, [sidechain_v1, output_v2])
   reduction = Schema(setup_v2).take_over(new_request().bytes()).reduce_for(plugin.blank())
   :lossy(_, losses) = reduction else panic("not lossy")
   expect texts(losses) == ["setup.gain", "setup (unknown fields)"]

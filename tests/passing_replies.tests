@@ -1,15 +1,10 @@
 // A wrapper passes a plugin's answer back to the host.
 
-import paramblock { Layout, Message, Schema, field }
-import ./studio { raw }
-import ./wrapped { output_v1, output_v2, channels, order }
+import paramblock { Message, Schema }
+import ./blocks { raw, junk }
+import ./studio { status_v1, status_v2, latency, tail, output_v1, output_v2, channels, order }
 
-const status_v1 = Layout(2, "status", [field("latency", u32(0))])
-const status_v2 = status_v1.followed_by([field("tail", F32(0.0))])
-const latency = status_v1.field<u32>("latency")
-const tail = status_v2.field<F32>("tail")
-
-const old_wrapper = Schema(status_v1)
+const status_wrapper = Schema(status_v1)
 const new_host = Schema(status_v2, [output_v2])
 
 fn new_answer() -> Message {
@@ -34,7 +29,7 @@ fn reply_through(wrapper: Schema, answer: Message) -> List<u8> {
 }
 
 test "the host gets all of an answer that the wrapper is too old for" {
-  space = reply_through(old_wrapper, new_answer())
+  space = reply_through(status_wrapper, new_answer())
   expect space.size == 43
 
   reply = new_host.read(space)
@@ -51,10 +46,9 @@ test "what the plugin didn't answer stays unanswered, though the wrapper knows i
 }
 
 test "unknown bytes are written whole or left out" {
-  junk = List.filled(6, u8(0xee))
-  var space = raw(2, junk, next: 22) + raw(5, junk[..3])
-  expect old_wrapper.take_over(new_answer().bytes()).reply_into(edit space) == :trimmed
-  expect space == raw(2, [64, 0, 0, 0], next: 22) + [0xee, 0xee] + raw(5, [0x06, 0x01, 0x00])
+  var space = raw(2, junk(6), next: 22) + raw(5, junk(3))
+  expect status_wrapper.take_over(new_answer().bytes()).reply_into(edit space) == :trimmed
+  expect space == raw(2, [64, 0, 0, 0], next: 22) + junk(2) + raw(5, [0x06, 0x01, 0x00])
 }
 
 test "a required extension needs room for all its unknown bytes, if any of them is set" {
@@ -63,7 +57,7 @@ test "a required extension needs room for all its unknown bytes, if any of them 
   offer = Schema(status_v2, [output_v1]).blank()
 
   var space = copy offer
-  expect old_wrapper.take_over(answer.bytes()).reply_into(edit space) fails refusal
+  expect status_wrapper.take_over(answer.bytes()).reply_into(edit space) fails refusal
     and "{refusal}" == "record kind 5 is required but has no room for a field that's set"
   expect space == offer
 }
@@ -72,6 +66,6 @@ test "leaving out unknown bytes that are all zeros loses nothing" {
   var answer = new_answer(), space = Schema(status_v2, [output_v1]).blank()
   answer.set(channels, 2)
   answer.set(order, 0)
-  expect old_wrapper.take_over(answer.bytes()).reply_into(edit space) == :whole
+  expect status_wrapper.take_over(answer.bytes()).reply_into(edit space) == :whole
   expect space[24..] == raw(5, []) + [0]
 }

@@ -1,46 +1,47 @@
 import paramblock { Schema, field }
 import sim
 import tasks
-import ./studio { raw, old_side, new_side, setup_v1, setup_v2, rate, channels, gain, position }
-import ./studio { sidechain_v1, sidechain_v2, bus, surround }
+import ./blocks { raw, junk }
+import ./studio { setup_v1, setup_v4, sample_rate, gain, frames, position, sidechain_v1 }
+import ./studio { sidechain_v2, bus, surround, old_side, new_side }
 
 test "fields are little-endian, and stored XOR their defaults" {
-  // 48000 ^ 44100 is 0x17c4, 2 ^ 6 is 4, and the bits of 1.0 ^ 3.0 are 0x7fc00000.
-  bytes = raw(1, [0xc4, 0x17, 0, 0, 4, 0, 0, 0, 0xc0, 0x7f] + List.filled(8, u8(0xff)))
+  // 48000 ^ 44100 is 0x17c4, the bits of 1.0 ^ 3.0 are 0x7fc00000, and 512 ^ 516 is 4.
+  bytes = raw(1, [0xc4, 0x17, 0, 0, 0, 0, 0xc0, 0x7f, 4, 0] + List.filled(8, u8(0xff)))
   root = new_side.read(bytes).root()
-  expect root.get(rate) == 44_100 and root.get(channels) == 6
+  expect root.get(sample_rate) == 44_100 and root.get(frames) == 516
   expect root.get(gain) == 3.0 and root.get(position) == -1
 }
 
 test "a missing tail reads as defaults" {
   bytes = raw(1, [1, 0, 0, 0])
   root = new_side.read(bytes).root()
-  expect root.has(rate) and root.get(rate) == 48_001
-  expect not root.has(channels) and root.get(channels) == 2
+  expect root.has(sample_rate) and root.get(sample_rate) == 48_001
+  expect not root.has(frames) and root.get(frames) == 512
   expect not root.has(gain) and root.get(gain) == 1.0
 }
 
 test "a longer record is accepted only if its unknown tail is all zeros" {
   var body = List.filled(100, u8(0))
   expect old_side.read(raw(1, body)) succeeds
-  body[each(6..100)] = 0x80
+  body[each(4..100)] = 0x80
   expect old_side.read(raw(1, body)) fails :unknown_tail(1)
 }
 
 test "an optional extension's unknown tail has to be zeros too" {
-  expect old_side.read(raw(1, [], next: 16) + raw(2, [3, 0])) succeeds
-  expect old_side.read(raw(1, [], next: 16) + raw(2, [3, 1])) fails :unknown_tail(2)
+  expect old_side.read(raw(1, [], next: 16) + raw(3, [3, 0])) succeeds
+  expect old_side.read(raw(1, [], next: 16) + raw(3, [3, 1])) fails :unknown_tail(3)
 }
 
 test "part of a field is accepted only if it's zeros" {
   bytes = raw(1, [0, 0, 0, 0, 0])
-  expect not new_side.read(bytes).root().has(channels)
+  expect not new_side.read(bytes).root().has(gain)
   expect new_side.read(raw(1, [0, 0, 0, 0, 4])) fails :split_field(1)
 }
 
 test "an unknown optional extension is skipped, and those after it are read" {
   bytes =
-    raw(1, [], next: 16) + raw(9, [1], next: 33) + raw(9, [], next: 49) + raw(2, [3], flags: 1)
+    raw(1, [], next: 16) + raw(9, [1], next: 33) + raw(9, [], next: 49) + raw(3, [3], flags: 1)
   block = new_side.read(bytes)
   expect block.skipped() == [9, 9]
   expect (try block.extension(sidechain_v2)).get(bus) == 3
@@ -48,20 +49,20 @@ test "an unknown optional extension is skipped, and those after it are read" {
 }
 
 test "an unknown required extension is refused" {
-  bytes = raw(1, [], next: 16) + raw(66, [], flags: 1)
-  expect old_side.read(bytes) fails :unknown_required(66)
+  bytes = raw(1, [], next: 16) + raw(67, [], flags: 1)
+  expect old_side.read(bytes) fails :unknown_required(67)
   expect new_side.read(bytes) succeeds
 }
 
 test "a known kind may appear only once" {
-  start = raw(1, [], next: 16) + raw(2, [], next: 32)
-  expect new_side.read(start + raw(66, [])) succeeds
-  expect new_side.read(start + raw(2, [])) fails :repeated(2)
+  start = raw(1, [], next: 16) + raw(3, [], next: 32)
+  expect new_side.read(start + raw(67, [])) succeeds
+  expect new_side.read(start + raw(3, [])) fails :repeated(3)
   expect new_side.read(start + raw(1, [])) fails :repeated(1)
 }
 
 test "bytes between and after the records are ignored" {
-  bytes = raw(1, [], next: 18) + [0xff, 0xff] + raw(2, [3]) + [0xff]
+  bytes = raw(1, [], next: 18) + junk(2) + raw(3, [3]) + junk(1)
   expect (try old_side.read(bytes).extension(sidechain_v1)).get(bus) == 3
 }
 
@@ -69,7 +70,7 @@ test "a malformed block is refused" {
   whole = raw(1, [0, 0, 0, 0])
   expect new_side.read(whole[..each(0..20)]) fails :truncated(0)
   expect new_side.read([u8(15)] + whole[1..]) fails :bad_size(0)
-  expect new_side.read(raw(2, [])) fails :wrong_root(2)
+  expect new_side.read(raw(3, [])) fails :wrong_root(3)
   expect new_side.read(raw(1, [], flags: 2)) fails :unknown_flags(1)
 }
 
@@ -81,15 +82,15 @@ test "a link can't loop, overlap its record or leave the block" {
 
 test "asking for an extension that the schema didn't check panics" {
   sim.allow_panics(1)
-  bytes = raw(1, [], next: 16) + raw(66, [0, 0, 0, 0, 1])
+  bytes = raw(1, [], next: 16) + raw(67, [0, 0, 0, 0, 1])
   expect tasks.isolated(
     () => old_side.read(bytes).extension(surround) is none
   ) fails tasks.StopReport { .. }
 }
 
 test "a schema can't have two layouts of one kind" {
-  expect Schema(setup_v1, [setup_v2]) fails paramblock.RepeatedKind { kind: 1 }
-  expect Schema(setup_v1, [sidechain_v1, sidechain_v2]) fails paramblock.RepeatedKind { kind: 2 }
+  expect Schema(setup_v1, [setup_v4]) fails paramblock.RepeatedKind { kind: 1 }
+  expect Schema(setup_v1, [sidechain_v1, sidechain_v2]) fails paramblock.RepeatedKind { kind: 3 }
 }
 
 test "every refusal is worded differently, and names its record" {
@@ -111,7 +112,7 @@ test "every refusal is worded differently, and names its record" {
 
 test "every NaN reads as the one NaN that Stet has, and a u32 keeps the pattern" {
   pattern = u32(each(0xffc5_fd16, 0x7fc0_0000, 0x7f80_0001, 0xffff_ffff))
-  bytes = raw(1, List.filled(6, u8(0)) + (pattern ^ F32(1.0).bits()).le_bytes())
+  bytes = raw(1, List.filled(4, u8(0)) + (pattern ^ F32(1.0).bits()).le_bytes())
   expect new_side.read(bytes).root().get(gain).bits() == 0x7fc0_0000
   expect old_side.read(bytes) fails :unknown_tail(1)
 

@@ -1,10 +1,11 @@
 import paramblock { Loss, Message, Schema }
-import ./studio { raw, old_side, new_side, setup_v1, setup_v2, rate, gain, position }
-import ./studio { sidechain_v1, sidechain_v2, bus, label, surround }
+import ./blocks { raw }
+import ./studio { setup_v1, setup_v4, sample_rate, gain, position, sidechain_v1, sidechain_v2, bus }
+import ./studio { label, surround, old_side, new_side }
 
 fn busy_request() -> Message {
-  var request = Message(setup_v2)
-  request.set(rate, 96_000)
+  var request = Message(setup_v4)
+  request.set(sample_rate, 96_000)
   request.set(position, 480)
   request.add(surround, :optional)
   request.add(sidechain_v2, :required)
@@ -25,19 +26,19 @@ test "an older receiver accepts the reduced request, and the losses name the res
   :lossy(bytes, losses) = request.reduce_for(old_side.blank()) else panic("not lossy")
   expect losses == [
     Loss { kind: 1, record: "setup", field: "position", need: :required },
-    Loss { kind: 66, record: "surround", field: none, need: :optional },
-    Loss { kind: 2, record: "sidechain", field: "label", need: :required },
+    Loss { kind: 67, record: "surround", field: none, need: :optional },
+    Loss { kind: 3, record: "sidechain", field: "label", need: :required },
   ]
   expect losses.map(loss => "{loss}").join(", ")
     == "setup.position, surround (optional extension), sidechain.label"
 
   block = old_side.read(bytes)
-  expect block.root().get(rate) == 96_000
+  expect block.root().get(sample_rate) == 96_000
   expect (try block.extension(sidechain_v1)).get(bus) == 3
 }
 
 test "cutting off fields that have their defaults loses nothing" {
-  expect Message(setup_v2).reduce_for(old_side.blank()) == :complete(raw(1, [0, 0, 0, 0, 0, 0]))
+  expect Message(setup_v4).reduce_for(old_side.blank()) == :complete(raw(1, [0, 0, 0, 0]))
 }
 
 test "a required extension is never dropped, and the other losses are still listed" {
@@ -47,17 +48,17 @@ test "a required extension is never dropped, and the other losses are still list
 }
 
 test "a field that only partly fits is lost whole" {
-  var request = Message(setup_v2)
+  var request = Message(setup_v4)
   request.set(gain, 0.5)
-  :lossy(bytes, losses) = request.reduce_for(raw(1, List.filled(9, u8(0)))) else panic("not lossy")
-  expect bytes == raw(1, [0, 0, 0, 0, 0, 0])
+  :lossy(bytes, losses) = request.reduce_for(raw(1, List.filled(7, u8(0)))) else panic("not lossy")
+  expect bytes == raw(1, [0, 0, 0, 0])
   expect losses.map(loss => "{loss}") == ["setup.gain"]
 }
 
 test "a description that's malformed, or of another call, is refused" {
   request = busy_request()
   expect request.reduce_for([]) fails :truncated(0)
-  expect request.reduce_for(raw(2, [])) fails :wrong_root(2)
+  expect request.reduce_for(raw(3, [])) fails :wrong_root(3)
   expect request.reduce_for(raw(1, [], next: 16) + raw(1, [0])) fails :repeated(1)
   expect request.reduce_for(raw(1, [], next: 16) + raw(9, [], flags: 1)) fails :unknown_required(9)
 }

@@ -1,13 +1,12 @@
 import paramblock { Message }
-import ./studio { raw, old_side, new_side, setup_v1, setup_v2, rate, channels, gain, position }
-import ./studio { sidechain_v1, sidechain_v2, bus, label, surround, speakers }
-
-fn junk(count: Size) -> List<u8> { List.filled(count, u8(0xee)) }
+import ./blocks { raw, junk }
+import ./studio { setup_v1, setup_v4, sample_rate, gain, frames, position, sidechain_v1 }
+import ./studio { sidechain_v2, bus, label, surround, speakers, old_side, new_side }
 
 test "a reply writes whole fields, and nothing else, for every size of space" {
-  var answer = Message(setup_v2)
-  answer.set(rate, 44_100)
-  answer.set(channels, 6)
+  var answer = Message(setup_v4)
+  answer.set(sample_rate, 44_100)
+  answer.set(frames, 6)
   answer.set(gain, 3.0)
   answer.set(position, -1)
 
@@ -15,16 +14,16 @@ test "a reply writes whole fields, and nothing else, for every size of space" {
   var space = raw(1, junk(room - 16)) + junk(8)
   fit = answer.reply_into(edit space)
 
-  end = try [16, 20, 22, 26, 34].filter(boundary => boundary <= room).last()
+  end = try [16, 20, 24, 26, 34].filter(boundary => boundary <= room).last()
   expect space == raw(1, answer.bytes()[16..end]) + junk(room - end + 8)
   expect fit == if room >= 34 { :whole } else { :trimmed }
 }
 
 test "leaving out fields that have their defaults loses nothing" {
-  var answer = Message(setup_v2), space = old_side.blank()
-  answer.set(rate, 96_000)
+  var answer = Message(setup_v4), space = old_side.blank()
+  answer.set(sample_rate, 96_000)
   expect answer.reply_into(edit space) == :whole
-  expect old_side.read(space).root().get(rate) == 96_000
+  expect old_side.read(space).root().get(sample_rate) == 96_000
 }
 
 test "a new caller can tell what an old plugin didn't answer" {
@@ -34,7 +33,7 @@ test "a new caller can tell what an old plugin didn't answer" {
   expect answer.reply_into(edit space) == :whole
 
   reply = new_side.read(space)
-  expect reply.root().has(channels) and not reply.root().has(gain)
+  expect reply.root().has(sample_rate) and not reply.root().has(gain)
   sidechain = try reply.extension(sidechain_v2)
   expect sidechain.get(bus) == 4 and not sidechain.has(label)
   expect reply.extension(surround) is none
@@ -46,9 +45,9 @@ test "records with no answer leave the chain, and the rest keep their places and
   answer.set(speakers, 7)
 
   unanswered = raw(8, junk(1), next: 33) + raw(9, [], next: 49)
-  var space = raw(1, [], next: 16) + unanswered + raw(66, junk(4), flags: 1)
+  var space = raw(1, [], next: 16) + unanswered + raw(67, junk(4), flags: 1)
   expect answer.reply_into(edit space) == :whole
-  expect space == raw(1, [], next: 49) + unanswered + raw(66, [1, 0, 0, 0], flags: 1)
+  expect space == raw(1, [], next: 49) + unanswered + raw(67, [1, 0, 0, 0], flags: 1)
 }
 
 test "an optional answer that wasn't asked for is trimmed" {
@@ -59,17 +58,17 @@ test "an optional answer that wasn't asked for is trimmed" {
 
 test "a refused reply changes nothing, even if the fault is in the last record" {
   var answer = Message(setup_v1)
-  answer.set(rate, 1)
+  answer.set(sample_rate, 1)
   answer.add(sidechain_v1, :optional)
   answer.add(surround, :required)
 
-  start = raw(1, junk(6), next: 22) + raw(2, junk(1), next: 39)
+  start = raw(1, junk(4), next: 20) + raw(3, junk(1), next: 37)
   (last, reason) = each(
     (raw(9, [], flags: 1), paramblock.Refusal.unknown_required(9)),
-    (raw(9, []), paramblock.Refusal.not_offered(66)),
-    (raw(2, []), paramblock.Refusal.repeated(2)),
-    (raw(66, [], next: 22), paramblock.Refusal.bad_link(39)),
-    (copy raw(66, junk(4))[..19], paramblock.Refusal.truncated(39)),
+    (raw(9, []), paramblock.Refusal.not_offered(67)),
+    (raw(3, []), paramblock.Refusal.repeated(3)),
+    (raw(67, [], next: 20), paramblock.Refusal.bad_link(37)),
+    (copy raw(67, junk(4))[..19], paramblock.Refusal.truncated(37)),
   )
 
   var space = start + last

@@ -1,20 +1,9 @@
 // A new plugin answers an old host with an extension that it can't do without.
 
-import paramblock { Layout, Loss, Message, Need, Schema, field }
-import ./studio { raw }
-
-const status_v1 = Layout(2, "status", [field("latency", u32(0))])
-const status_v2 = status_v1.followed_by([field("tail", F32(0.0))])
-const latency = status_v1.field<u32>("latency")
-const tail = status_v2.field<F32>("tail")
-
-const output_v1 = Layout(5, "output", [field("channels", u8(2))])
-const output_v2 = output_v1.followed_by([field("order", u16(0))])
-const channels = output_v1.field<u8>("channels")
-const order = output_v2.field<u16>("order")
-
-const meter = Layout(6, "meter", [field("peak", u8(0))])
-const peak = meter.field<u8>("peak")
+import paramblock { Loss, Message, Need, Schema }
+import ./blocks { raw, junk }
+import ./studio { status_v1, status_v2, latency, tail, output_v1, output_v2, channels, order }
+import ./studio { meter, peak }
 
 const old_host = Schema(status_v1, [output_v1])
 
@@ -78,9 +67,9 @@ test "an optional extension is trimmed, even if the caller marked it required" {
 
 test "a required extension needs room for all of a field that's set" {
   answer = ambisonic_answer(:required)
-  expect_refused(answer, offer_with(raw(5, [0xee, 0xee]) + [0xee]), no_room_for_output)
+  expect_refused(answer, offer_with(raw(5, junk(2)) + junk(1)), no_room_for_output)
 
-  var space = offer_with(raw(5, [0xee, 0xee, 0xee]))
+  var space = offer_with(raw(5, junk(3)))
   expect answer.reply_into(edit space) == :whole
   expect space.size == 39 and space[36..] == [0x06, 0x01, 0x00]
 }

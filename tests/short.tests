@@ -1,13 +1,10 @@
 // A message's short form leaves off the defaults at the end of each record.
 
 import paramblock { Layout, Message, Schema, field }
-import ./studio { raw }
-import ./wrapped { setup_v1, setup_v3, sample_rate, gain, frames, sidechain, bus }
-import ./wrapped { output_v2, channels, order, old_wrapper, new_plugin, old_request }
-
-const status = Layout(2, "status", [field("latency", u32(0)), field("tail", F32(0.0))])
-const latency = status.field<u32>("latency")
-const tail = status.field<F32>("tail")
+import ./blocks { raw }
+import ./studio { setup_v1, setup_v3, sample_rate, gain, frames, status_v2, latency, tail }
+import ./studio { sidechain_v1, bus, output_v2, channels, order, old_wrapper, new_plugin }
+import ./studio { old_request }
 
 test "a record with nothing set is just its header, even if a field was set back" {
   var message = Message(setup_v3)
@@ -39,7 +36,7 @@ test "a default before a field that's set is still sent" {
 }
 
 test "a negative zero differs from a default of zero" {
-  var message = Message(status)
+  var message = Message(status_v2)
   message.set(tail, -0.0)
   expect message.short_form().size == 24 and message.short_form() == message.bytes()
 }
@@ -47,7 +44,7 @@ test "a negative zero differs from a default of zero" {
 fn sparse_request() -> Message {
   var request = Message(setup_v3)
   request.set(sample_rate, 44_100)
-  request.add(sidechain, :optional)
+  request.add(sidechain_v1, :optional)
   request.add(output_v2, :required)
   request.set(channels, 4)
   request
@@ -63,7 +60,7 @@ test "every record is kept with its mark, and the message doesn't change" {
 
   block = new_plugin.read(short)
   output = block.extension(output_v2) else panic("no output")
-  expect block.extension(sidechain)?.get(bus) == 0
+  expect block.extension(sidechain_v1)?.get(bus) == 0
   expect output.get(channels) == 4 and output.get(order) == 0
 
   reason = "record kind 5 is required but unknown"
@@ -79,7 +76,7 @@ test "unknown bytes that are all zeros are cut, in known and unknown kinds" {
 test "unknown settings and an unknown record's mark are kept" {
   var request = Message(setup_v3)
   request.set(frames, 256)
-  request.add(sidechain, :optional)
+  request.add(sidechain_v1, :optional)
   request.set(bus, 2)
   request.add(output_v2, :required)
 
@@ -91,7 +88,7 @@ test "unknown settings and an unknown record's mark are kept" {
       + raw(5, [], flags: 1)
 
   block = new_plugin.read(short)
-  expect block.root().get(frames) == 256 and block.extension(sidechain)?.get(bus) == 2
+  expect block.root().get(frames) == 256 and block.extension(sidechain_v1)?.get(bus) == 2
   expect block.extension(output_v2)?.get(channels) == 2
 }
 
@@ -112,9 +109,9 @@ test "unknown bytes keep the zeros at their end if one is set, since a cut could
 }
 
 test "an answer that's the default no longer counts as answered" {
-  caller = Schema(status)
+  caller = Schema(status_v2)
   var space = caller.blank()
-  expect Message(status).reply_into(edit space) == :whole
+  expect Message(status_v2).reply_into(edit space) == :whole
 
   answer = caller.take_over(space)
   expect answer.has(latency) and not caller.read(answer.short_form()).root().has(latency)
@@ -136,7 +133,7 @@ test "an array is kept whole, and an empty one keeps nothing" {
 }
 
 test "a NaN with other bits than its default's is kept" {
-  meter = Layout(1, "meter", [field("level", F32.from_bits(0x7fc0_0000))])
+  gauge = Layout(1, "gauge", [field("level", F32.from_bits(0x7fc0_0000))])
   bytes = raw(1, [1, 0, 0, 0])
-  expect Schema(meter).take_over(bytes).short_form() == bytes
+  expect Schema(gauge).take_over(bytes).short_form() == bytes
 }

@@ -1,7 +1,7 @@
 import paramblock { Schema }
-import ./studio { raw }
-import ./wrapped { setup_v3, sample_rate, gain, sidechain, bus }
-import ./wrapped { old_wrapper, new_plugin, new_request, old_request }
+import ./blocks { raw, junk }
+import ./studio { setup_v3, sample_rate, gain, sidechain_v1, bus, old_wrapper, new_plugin }
+import ./studio { new_request, old_request }
 
 test "a request that the wrapper can't read is passed on as it came" {
   request = copy new_request().bytes()
@@ -22,7 +22,7 @@ test "a record from an older sender keeps its size" {
 
   block = new_plugin.read(passed.bytes())
   expect block.root().get(sample_rate) == 44_100 and not block.root().has(gain)
-  expect block.extension(sidechain)?.get(bus) == 2
+  expect block.extension(sidechain_v1)?.get(bus) == 2
 }
 
 test "an unknown kind that comes twice can be read, but not taken over" {
@@ -50,8 +50,7 @@ test "a size that ends inside a known field is cut back to the field's start" {
 }
 
 test "what lay between or after the records isn't passed on, nor is the first one's required bit" {
-  junk = List.filled(4, u8(0xee))
-  bytes = raw(1, [0, 0, 0, 0], next: 24, flags: 1) + junk + raw(3, [2]) + junk
+  bytes = raw(1, [0, 0, 0, 0], next: 24, flags: 1) + junk(4) + raw(3, [2]) + junk(4)
   expect old_wrapper.take_over(bytes).bytes() == raw(1, [0, 0, 0, 0], next: 20) + raw(3, [2])
 }
 
