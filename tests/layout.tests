@@ -1,3 +1,5 @@
+// Declaring a layout, and looking up its fields.
+
 import paramblock { Layout, Value, field }
 import ./studio { setup_v1, setup_v4, sample_rate, gain, frames, position }
 

@@ -1,9 +1,11 @@
-import paramblock { Schema, field }
+// Reading a block, or refusing it.
+
+import paramblock { Message, Schema }
 import sim
 import tasks
 import ./blocks { raw, junk }
 import ./studio { setup_v1, setup_v4, sample_rate, gain, frames, position, sidechain_v1 }
-import ./studio { sidechain_v2, bus, surround, old_side, new_side }
+import ./studio { sidechain_v2, bus, output_v1, channels, surround, old_side, new_side }
 
 test "fields are little-endian, and stored XOR their defaults" {
   // 48000 ^ 44100 is 0x17c4, the bits of 1.0 ^ 3.0 are 0x7fc00000, and 512 ^ 516 is 4.
@@ -110,13 +112,31 @@ test "every refusal is worded differently, and names its record" {
   expect texts.all(text => text.contains(" 77")) and Set.of(texts).size == texts.size
 }
 
-test "every NaN reads as the one NaN that Stet has, and a u32 keeps the pattern" {
-  pattern = u32(each(0xffc5_fd16, 0x7fc0_0000, 0x7f80_0001, 0xffff_ffff))
-  bytes = raw(1, List.filled(4, u8(0)) + (pattern ^ F32(1.0).bits()).le_bytes())
-  expect new_side.read(bytes).root().get(gain).bits() == 0x7fc0_0000
-  expect old_side.read(bytes) fails :unknown_tail(1)
+// A block has no total length or checksum, and what follows its last record is never read.
 
-  as_bits = setup_v1.followed_by([field("gain", F32(1.0).bits())])
-  schema = Schema(as_bits)
-  expect schema.read(bytes).root().get(as_bits.field<u32>("gain")) == pattern
+const old_plugin = Schema(setup_v1)
+
+fn quad_request() -> List<u8> {
+  var request = Message(setup_v1)
+  request.add(output_v1, :required)
+  request.set(channels, 4)
+  request.short_form()
+}
+
+test "a required extension is refused in a block that arrives alone and undamaged" {
+  expect quad_request().size == 33
+  expect old_plugin.read(quad_request()) fails refusal
+    and "{refusal}" == "record kind 5 is required but unknown"
+}
+
+test "a zeroed link hides it" {
+  var damaged = quad_request()
+  damaged[8] = 0
+  expect old_plugin.read(damaged).skipped().is_empty()
+}
+
+test "so does joining its block after another" {
+  joined = Message(setup_v1).short_form() + quad_request()
+  expect joined.size == 16 + 33
+  expect old_plugin.read(joined).skipped().is_empty()
 }

@@ -1,3 +1,5 @@
+// Taking over a block, and sending it on unchanged.
+
 import paramblock { Schema }
 import ./blocks { raw, junk }
 import ./studio { setup_v3, sample_rate, gain, sidechain_v1, bus, old_wrapper, new_plugin }
