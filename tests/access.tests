@@ -114,3 +114,17 @@ test "a record can still grow once an extension has been added behind it" {
   passed.set(frames, 256)
   expect passed.bytes() == raw(1, [0, 0, 0, 0, 0, 0, 0, 0, 0, 3], next: 26) + raw(3, [2])
 }
+
+test "an empty array is held even by a record from a sender that was too old for it" {
+  later = setup_v1.followed_by([field("spare", [u8(0); 0]), field("gain", F32(1.0))])
+  spare = later.field<[u8; 0]>("spare")
+  later_gain = later.field<F32>("gain")
+  schema = Schema(later)
+  request = Message(setup_v1)
+
+  setup = schema.read(request.bytes()).root()
+  expect setup.has(spare) and not setup.has(later_gain)
+
+  passed = schema.take_over(request.bytes())
+  expect passed.has(spare) and not passed.has(later_gain)
+}

@@ -3,6 +3,7 @@
 
 import paramblock { Layout, Message, Schema, field }
 import ./blocks { raw, junk }
+import ./studio { old_wrapper }
 
 const record_count = 70
 const layouts = List.filled_by(record_count, i => layout_at(i))
@@ -117,4 +118,34 @@ test "an extension that's added to a large message is matched too" {
 
   // The reply has the caller's mark, which is optional.
   expect space == concat([answer.bytes()[..18 * record_count], raw(added.kind, [7, 0])])
+}
+
+// Makes a chain of empty records, whose extensions all have these flags.
+fn empty_records(kinds: [Int], flags: u32 = 0) -> List<u8> {
+  var bytes = List<u8>()
+  for i, kind in kinds {
+    next = if i + 1 < kinds.size { 16 * (i + 1) } else { 0 }
+    bytes.extend(raw(u32(kind), [], u32(next), if i == 0 { 0 } else { flags }))
+  }
+
+  bytes
+}
+
+test "the answers are the same just below and above where the way of matching changes" {
+  count = each(64, 65)
+  kinds = List.filled_by(count, i => i + 1)
+  passed = old_wrapper.take_over(empty_records(kinds, flags: 1))
+
+  same = empty_records(kinds)
+  expect reply_to(passed, same).0 == "whole"
+  expect passed.reduce_for(same) is :complete(bytes) and bytes.size == 16 * count
+
+  lacking = empty_records(kinds[..count - 1])
+  expect reply_to(passed, lacking).0 == "record kind {count} is required but wasn't offered"
+  :impossible(losses) = passed.reduce_for(lacking) else panic("possible")
+  expect losses.map(loss => "{loss}") == ["record kind {count} (required extension)"]
+
+  repeating = empty_records(kinds[..count - 1] + [2])
+  expect reply_to(passed, repeating).0 == "record kind 2 appears twice"
+  expect passed.reduce_for(repeating) fails :repeated(2)
 }

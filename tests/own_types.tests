@@ -4,7 +4,6 @@ import paramblock { Layout, Message, Schema, Value, field }
 import sim
 import tasks
 import ./blocks { raw }
-import ./studio { channels }
 
 fn can_declare<T: Value + Plain>(default: T) -> Bool {
   tasks.isolated(() => field("it", default)) succeeds
@@ -177,6 +176,22 @@ Pitch is Value {
   fn encode(self, default: Pitch, edit bytes: [u8]) { @number.encode(default.number, edit bytes) }
 }
 
+// This reads 3 as 2, and neither number has two equal bytes.
+data Count { number: u16 }
+
+Count is Value {
+  width = 2
+  zero = Count { number: 0 }
+  fn type_name() -> Text { "Count" }
+
+  fn decode(bytes: [u8], default: Count) -> Count {
+    number = u16.decode(bytes, default.number)
+    Count { number: if number == 3 { 2 } else { number } }
+  }
+
+  fn encode(self, default: Count, edit bytes: [u8]) { @number.encode(default.number, edit bytes) }
+}
+
 // This keeps any other number.
 type Mode = mono | stereo | quad | other(u8)
 
@@ -247,6 +262,16 @@ test "nor can an array of either" {
   sim.allow_panics(2)
   expect not can_declare([Strict<1> { channels: :mono }; 4])
   expect not can_declare([[Lenient { channels: :mono }; 2]; 2])
+}
+
+test "a switch that reads anything but 0 as on can't be declared, even with the default off" {
+  sim.allow_panics(1)
+  expect not can_declare(Power.off)
+}
+
+// README.md gives this limit.
+test "a wider type is declared if it only misreads a pattern that isn't tried" {
+  expect read_routing(Count { number: 0 }, [3, 0]) == Count { number: 2 }
 }
 
 test "a mode can keep a number that it doesn't know" {

@@ -1,10 +1,12 @@
 // Cutting a request down to what an older receiver understands.
 
-import paramblock { Loss, Message, Schema }
+import paramblock { Layout, Loss, Message, Schema }
 import ./blocks { raw }
 import ./studio { setup_v1, setup_v2, setup_v3, setup_v4, sample_rate, gain, frames, position }
 import ./studio { sidechain_v1, sidechain_v2, bus, label, output_v1, output_v2, channels, order }
 import ./studio { surround, old_side, new_side, old_wrapper, new_plugin, new_request, old_request }
+
+fn texts(losses: [Loss]) -> List<Text> { losses.map(loss => "{loss}") }
 
 fn busy_request() -> Message {
   var request = Message(setup_v4)
@@ -32,7 +34,7 @@ test "an older receiver accepts the reduced request, and the losses name the res
     Loss { kind: 67, record: "surround", field: none, need: :optional },
     Loss { kind: 3, record: "sidechain", field: "label", need: :required },
   ]
-  expect losses.map(loss => "{loss}").join(", ")
+  expect texts(losses).join(", ")
     == "setup.position, surround (optional extension), sidechain.label"
 
   block = old_side.read(bytes)
@@ -46,7 +48,7 @@ test "cutting off fields that have their defaults loses nothing" {
 
 test "a required extension is never dropped, and the other losses are still listed" {
   :impossible(losses) = busy_request().reduce_for(Schema(setup_v1).blank()) else panic("possible")
-  expect losses.map(loss => "{loss}")
+  expect texts(losses)
     == ["setup.position", "surround (optional extension)", "sidechain (required extension)"]
 }
 
@@ -55,7 +57,22 @@ test "a field that only partly fits is lost whole" {
   request.set(gain, 0.5)
   :lossy(bytes, losses) = request.reduce_for(raw(1, List.filled(7, u8(0)))) else panic("not lossy")
   expect bytes == raw(1, [0, 0, 0, 0])
-  expect losses.map(loss => "{loss}") == ["setup.gain"]
+  expect texts(losses) == ["setup.gain"]
+}
+
+test "an extension with no fields is still a loss, and the lowest and highest kinds are like others" {
+  ping = Layout(0, "ping", [])
+  var message = Message(ping)
+  message.add(Layout(4_294_967_295, "offline", []), :optional)
+  expect message.bytes().size == 32
+
+  side = Schema(ping)
+  expect side.read(message.bytes()).skipped() == [4_294_967_295]
+  :lossy(bytes, losses) = message.reduce_for(side.blank()) else panic("not lossy")
+  expect bytes.size == 16 and texts(losses) == ["offline (optional extension)"]
+
+  var space = side.blank()
+  expect message.reply_into(edit space) == :trimmed
 }
 
 test "a description that's malformed, or of another call, is refused" {
@@ -67,8 +84,6 @@ test "a description that's malformed, or of another call, is refused" {
 }
 
 // A wrapper reduces a request that it took over, for a plugin that's older than the host.
-
-fn texts(losses: [Loss]) -> List<Text> { losses.map(loss => "{loss}") }
 
 test "the plugin gets the unknown bytes that it knows, and the rest are losses" {
   plugin = Schema(setup_v2, [output_v1])

@@ -2,9 +2,9 @@
 
 import paramblock { Loss, Message, Need, Schema }
 import ./blocks { raw, junk }
-import ./studio { setup_v1, setup_v4, sample_rate, gain, frames, position, status_v1, status_v2 }
-import ./studio { latency, tail, sidechain_v1, sidechain_v2, bus, label, output_v1, output_v2 }
-import ./studio { channels, order, meter, peak, surround, speakers, old_side, new_side }
+import ./studio { setup_v1, setup_v2, setup_v4, sample_rate, gain, frames, position, status_v1 }
+import ./studio { status_v2, latency, tail, sidechain_v1, sidechain_v2, bus, label, output_v1 }
+import ./studio { output_v2, channels, order, meter, peak, surround, speakers, old_side, new_side }
 
 test "a reply writes whole fields, and nothing else, for every size of space" {
   var answer = Message(setup_v4)
@@ -77,6 +77,22 @@ test "a refused reply changes nothing, even if the fault is in the last record" 
   var space = start + last
   expect answer.reply_into(edit space) fails refusal and refusal == reason
   expect space == start + last
+}
+
+test "space that's offered again loses an answer, unless the blank is copied over it" {
+  host = Schema(setup_v2)
+  var space = host.blank()
+  expect Message(setup_v1).reply_into(edit space) == :whole
+  expect space.le32(0) == 20
+
+  var answer = Message(setup_v2)
+  answer.set(gain, 0.5)
+  expect answer.reply_into(edit space) == :trimmed
+  expect not host.read(space).root().has(gain) and host.read(space).root().get(gain) == 1.0
+
+  space.copy_from(host.blank())
+  expect answer.reply_into(edit space) == :whole
+  expect host.read(space).root().get(gain) == 0.5
 }
 
 test "a reply to another call is refused" {
@@ -227,6 +243,22 @@ test "what the plugin didn't answer stays unanswered, though the wrapper knows i
   reply = new_host.read(space)
   expect reply.root().get(latency) == 96 and not reply.root().has(tail)
   expect reply.extension(output_v2) is none
+}
+
+test "a wrapper's reply is whole, though the plugin's reply to it was trimmed" {
+  var space = old_host.blank(), plugin_space = copy space
+  expect space.size == 37
+
+  var answer = Message(status_v1)
+  answer.set(latency, 64)
+  answer.add(output_v2, :optional)
+  answer.set(channels, 4)
+  answer.set(order, 1)
+  expect answer.reply_into(edit plugin_space) == :trimmed
+
+  expect status_wrapper.take_over(plugin_space).reply_into(edit space) == :whole
+  expect space == plugin_space
+  expect_old_host_reads(space)
 }
 
 test "unknown bytes are written whole or left out" {

@@ -68,3 +68,15 @@ test "a block of over 16 MiB is refused ahead of any other fault, and can still 
   bytes[0] = 0
   expect old_wrapper.take_over(bytes) fails :too_long
 }
+
+test "a block can leave one wrapper too long for the next, though its short form isn't" {
+  bytes = raw(1, [], next: 16) + raw(9, List.filled(16_777_216 - 32, u8(1)))
+  passed = old_wrapper.take_over(bytes)
+  expect passed.bytes().size == 16_777_220
+  expect old_wrapper.take_over(passed.bytes()) fails refusal
+    and "{refusal}" == "the block is too long to pass on"
+
+  short = passed.short_form()
+  expect short == bytes
+  expect old_wrapper.take_over(short) succeeds
+}
