@@ -14,11 +14,12 @@ pub trait Value {
   const zero: Self
   type_name() -> Text
 
-  // Both of these are given exactly `width` bytes. `encode` has to write all of them, and `decode`
-  // has to undo it. `decode` may be given any pattern, and has to keep one that it doesn't know.
+  // Reads a value from the first `width` bytes, undoing `encode`. It may be given any pattern, and
+  // has to keep one that it doesn't know.
   decode(bytes: [u8], default: Self) -> Self
     require bytes.size >= Self.width
 
+  // Writes the value over `width` bytes. It has to write all of them.
   encode(self, default: Self, edit bytes: [u8])
 
   // How `field` judges the type. Its types are private, so that a user's line can't replace it.

@@ -95,7 +95,7 @@ test "a schema can't have two layouts of one kind" {
   expect Schema(setup_v1, [sidechain_v1, sidechain_v2]) fails paramblock.RepeatedKind { kind: 3 }
 }
 
-test "every refusal is worded differently, and names its record" {
+test "every refusal is worded differently, and names its record if it has one" {
   refusals: List<paramblock.Refusal> = [
     :truncated(77),
     :bad_size(77),
@@ -107,9 +107,11 @@ test "every refusal is worded differently, and names its record" {
     :unknown_tail(77),
     :split_field(77),
     :not_offered(77),
+    :no_room(77),
+    :too_long,
   ]
-  texts = refusals.map(refusal => "{refusal}")
-  expect texts.all(text => text.contains(" 77")) and Set.of(texts).size == texts.size
+  expect refusals.all(refusal => refusal == :too_long or "{refusal}".contains(" 77"))
+  expect Set.of(refusals.map(refusal => "{refusal}")).size == refusals.size
 }
 
 // A block has no total length or checksum, and what follows its last record is never read.

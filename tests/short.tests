@@ -98,7 +98,6 @@ test "the room after an older sender's record is left out" {
   expect passed.short_form() == old_request().bytes()
 }
 
-// NOTES.md has a question about this.
 test "unknown bytes keep the zeros at their end if one is set, since a cut could split a field" {
   var request = Message(setup_v3)
   request.set(frames, 513)
