@@ -1,4 +1,4 @@
-// The headers of a block's records, and the chain that their links make.
+// What every call needs of a block: checking a header, searching a chain and adding to one.
 
 part of paramblock
 
@@ -116,4 +116,41 @@ fn SeenKinds.is_repeat(edit self, block: [u8], at: Size, kind: u32) -> Bool {
   may_repeat = (@bits & bit) != 0
   @bits |= bit
   may_repeat and find_record(block, kind) != at
+}
+
+// Puts a record at the end of a chain whose last record is at `last_at`, or begins a chain with it.
+fn append_record(edit block: List<u8>, last_at: Size, record: [u8]) {
+  require header_size <= record.size <= u32.max_value(), block.size <= u32.max_value()
+  require last_at + header_size <= block.size or (block.is_empty() and last_at == 0)
+  claim is_appended(old block, block, last_at, record)
+
+  at = block.size
+  block.extend(record)
+  block.store_le32(at, u32(record.size))
+  block.store_le32(last_at + link_offset, u32(at))
+  block.store_le32(at + link_offset, 0)
+}
+
+// `after` is `before` and then a copy of `record`, which the record at `last` now links to.
+spec fn is_appended(before: [u8], after: [u8], last: Int, record: [u8]) -> Bool {
+  at = before.size
+  after.size == at + record.size
+    and link_at(after, last) == at
+    and every i in 0..at { after[i] == before[i] or last + 8 <= i < last + 12 }
+    and size_at(after, at) == record.size
+    and kind_at(after, at) == kind_at(record, 0)
+    and link_at(after, at) == 0
+    and flags_at(after, at) == flags_at(record, 0)
+    and every i in at + 16..after.size { after[i] == record[i - at] }
+}
+
+// Whether nothing is set in these bytes of a record.
+fn is_zeros(bytes: [u8]) -> Bool {
+  claim result == every byte in bytes { byte == 0 }
+
+  // With no early exit, this compiles to vector code.
+  var bits = u8(0)
+  for byte in bytes { bits |= byte }
+
+  bits == 0
 }

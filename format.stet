@@ -57,6 +57,28 @@ spec fn has_kind(block: [u8], kind: Int) -> Bool {
   any at: Int { is_record(block, at) and kind_at(block, at) == kind }
 }
 
+// Whether a walk that checks nothing finds a header at `at`.
+spec fn is_reached(block: [u8], at: Int) -> Bool {
+  0 <= at <= block.size - 16 and is_record(block, at)
+}
+
+// Whether the block has this kind before byte `done`.
+spec fn has_kind_before(block: [u8], kind: Int, done: Int) -> Bool {
+  any at in 0..done { is_reached(block, at) and kind_at(block, at) == kind }
+}
+
+// Where a walk goes after the record at `at`.
+spec fn next_or_end(block: [u8], at: Int) -> Int {
+  if link_at(block, at) == 0 { block.size } else { link_at(block, at) }
+}
+
+spec fn is_last_record(block: [u8], at: Int) -> Bool {
+  0 <= at
+    and is_record(block, at)
+    and link_at(block, at) == 0
+    and at + size_at(block, at) == block.size
+}
+
 spec fn is_in_a_record(block: [u8], i: Int) -> Bool {
   any at: Int { is_record(block, at) and at <= i < at + size_at(block, at) }
 }

@@ -39,16 +39,6 @@ fn Marks.add(edit self, index: BatchIndex) {
   @words[index / 64] |= u64(1) << (index % 64)
 }
 
-// Whether a walk that checks nothing finds a header at `at`.
-spec fn is_reached(offer: [u8], at: Int) -> Bool {
-  0 <= at <= offer.size - 16 and is_record(offer, at)
-}
-
-// Whether the offer has this kind before byte `done`.
-spec fn has_kind_before(offer: [u8], kind: Int, done: Int) -> Bool {
-  any at in 0..done { is_reached(offer, at) and kind_at(offer, at) == kind }
-}
-
 // Whether the record at `at` repeats the kind of one of the message's records `first..end`.
 spec fn Message.is_repeated_at(self, offer: [u8], at: Int, first: Int, end: Int) -> Bool {
   is_reached(offer, at)

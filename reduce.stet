@@ -102,19 +102,6 @@ fn PlacedRecord.reduced_size(self, room: RecordSize) -> RecordSize {
   if @layout.size <= room < @size { room } else { @whole_fields_within(room) }
 }
 
-// Puts a record at the end of a chain whose last record is at `last_at`, or begins a chain with it.
-fn append_record(edit block: List<u8>, last_at: Size, record: [u8]) {
-  require header_size <= record.size <= u32.max_value(), block.size <= u32.max_value()
-  require last_at + header_size <= block.size or (block.is_empty() and last_at == 0)
-  claim is_appended(old block, block, last_at, record)
-
-  at = block.size
-  block.extend(record)
-  block.store_le32(at, u32(record.size))
-  block.store_le32(last_at + link_offset, u32(at))
-  block.store_le32(at + link_offset, 0)
-}
-
 // Adds a loss for each field that's set, and that a record cut at `end` leaves out. The unknown
 // bytes that it leaves out count as one.
 fn Message.list_fields_lost(self, edit losses: List<Loss>, record: PlacedRecord, end: RecordSize) {

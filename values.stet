@@ -151,13 +151,3 @@ fn is_written_as_zeros<T: Value>(value: T, default: T) -> Bool {
   value.encode(default, edit bytes)
   is_zeros(bytes)
 }
-
-fn is_zeros(bytes: [u8]) -> Bool {
-  claim result == every byte in bytes { byte == 0 }
-
-  // With no early exit, this compiles to vector code.
-  var bits = u8(0)
-  for byte in bytes { bits |= byte }
-
-  bits == 0
-}

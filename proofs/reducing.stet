@@ -33,25 +33,6 @@ proof fn cutting_loses_the_same_fields(
   }
 }
 
-spec fn is_last_record(block: [u8], at: Int) -> Bool {
-  0 <= at
-    and is_record(block, at)
-    and link_at(block, at) == 0
-    and at + size_at(block, at) == block.size
-}
-
-spec fn is_appended(before: [u8], after: [u8], last: Int, record: [u8]) -> Bool {
-  at = before.size
-  after.size == at + record.size
-    and link_at(after, last) == at
-    and every i in 0..at { after[i] == before[i] or last + 8 <= i < last + 12 }
-    and size_at(after, at) == record.size
-    and kind_at(after, at) == kind_at(record, 0)
-    and link_at(after, at) == 0
-    and flags_at(after, at) == flags_at(record, 0)
-    and every i in at + 16..after.size { after[i] == record[i - at] }
-}
-
 proof fn drop_a_record(message: Message, description: [u8], block: [u8], index: Int) {
   require 0 <= index < message.records.size, message.is_reduced_to(block, description, index)
   require not has_kind(description, message.records[index].layout.kind)

@@ -21,11 +21,6 @@ spec fn Message.links_to_next_answer(self, offer: [u8], space: [u8], at: Int) ->
     and every between in at + 1..next { not @answers(offer, between) }
 }
 
-// Where the walk goes after the record at `at`.
-spec fn next_or_end(offer: [u8], at: Int) -> Int {
-  if link_at(offer, at) == 0 { offer.size } else { link_at(offer, at) }
-}
-
 proof fn answer_a_record(
   message: Message,
   offer: [u8],
