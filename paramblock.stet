@@ -2,6 +2,7 @@
 
 pub module
 
-part format, values, trial, layout, chain, reading, message, passing, reply, reduce, short, large
+part format, chain, values, trial, layout, schema, reading
+part message, placed, lookup, large, building, access, passing, reply, reduce, short
 part exchange, proofs/fields, proofs/replying, proofs/reducing, proofs/exchanging, proofs/passing_on
 part proofs/shortening

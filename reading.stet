@@ -2,51 +2,6 @@
 
 part of paramblock
 
-// All that a receiver understands of one call: its first record, and its extensions.
-pub type Schema { root: Layout, extensions: List<Layout> }
-  claim are_distinct(@root, @extensions)
-
-spec fn are_distinct(root: Layout, extensions: [Layout]) -> Bool {
-  every i, layout in extensions {
-    layout.kind != root.kind and every j in 0..i { extensions[j].kind != layout.kind }
-  }
-}
-
-// Two of a schema's layouts have this kind. In a `const`, that stops the build.
-pub data RepeatedKind { kind: u32 }
-
-RepeatedKind is Shown {
-  fn text(self) -> Text { "two layouts have kind {@kind}" }
-}
-
-pub fn Schema.new(root: Layout, extensions: [Layout] = []) -> Schema fails RepeatedKind {
-  claim succeeds == are_distinct(root, extensions)
-  claim if succeeds { result.root == root and result.extensions == extensions }
-
-  var kinds = Set.of([root.kind])
-  for count, layout in extensions {
-    invariant every kind: u32 {
-      kinds.has(kind) == (kind == root.kind or any i in 0..count { extensions[i].kind == kind })
-    }
-
-    if kinds.has(layout.kind) { fail RepeatedKind { kind: layout.kind } }
-    kinds.add(layout.kind)
-  }
-
-  Schema { root, extensions: copy extensions }
-}
-
-fn Schema.layout_of(self, kind: u32) -> read Layout? {
-  claim (result is not none)
-    == (kind == @root.kind or @extensions.any(layout => layout.kind == kind))
-  claim if result is some(layout) {
-    layout.kind == kind and (layout == @root or @extensions.has(layout))
-  }
-
-  if kind == @root.kind { return @root }
-  @extensions.first_where(layout => layout.kind == kind)
-}
-
 // A known record may come once, with nothing set past its last whole, known field. An unknown one
 // has to be optional.
 spec fn Schema.accepts_record(self, block: [u8], at: Int) -> Bool {
