@@ -17,13 +17,8 @@ pub fn Message.has_extension(self, layout: Layout) -> Bool {
 // The message has to have the field's record, in a version that has the field.
 pub fn Message.has<T: Value>(self, field: Field<T>) -> Bool {
   claim @has_field(field) and result == @is_long_enough_for(field)
-  claim never panics except [no_such_record, record_is_too_old, from_another_layout]
-  claim if @has_field(field) {
-    no_such_record never called
-      and record_is_too_old never called
-      and from_another_layout never called
-  }
-
+  claim never panics except [bad_handle]
+  claim if @has_field(field) { bad_handle never called }
   claim never allocates
 
   field.offset + T.width <= @records[@index_for(field)].size
@@ -40,13 +35,8 @@ pub fn Message.get<T: Value + Plain>(self, field: Field<T>) -> T {
     identical(result, field.default)
   }
 
-  claim never panics except [no_such_record, record_is_too_old, from_another_layout]
-  claim if @has_field(field) {
-    no_such_record never called
-      and record_is_too_old never called
-      and from_another_layout never called
-  }
-
+  claim never panics except [bad_handle]
+  claim if @has_field(field) { bad_handle never called }
   claim never allocates
 
   record = @records[@index_for(field)]
@@ -84,13 +74,8 @@ pub fn Message.set<T: Value>(edit self, field: Field<T>, value: T) {
     }
   }
 
-  claim never panics except [no_such_record, record_is_too_old, from_another_layout]
-  claim if (old self).has_field(field) {
-    no_such_record never called
-      and record_is_too_old never called
-      and from_another_layout never called
-  }
-
+  claim never panics except [bad_handle]
+  claim if (old self).has_field(field) { bad_handle never called }
   claim never allocates
 
   index = @index_for(field)
@@ -129,22 +114,13 @@ spec fn PlacedRecord.is_grown_from(self, before: PlacedRecord, kind: u32, end: I
 // Returns the index of a handle's record, and panics unless that record's layout has the field.
 fn Message.index_for<T: Value>(self, field: Field<T>) -> Size {
   claim @index_of(field.kind) == result and @has_field(field)
-  claim never panics except [no_such_record, record_is_too_old, from_another_layout]
-  claim if @has_field(field) {
-    no_such_record never called
-      and record_is_too_old never called
-      and from_another_layout never called
-  }
 
-  index = @index_of(field.kind) else no_such_record()
+  index = @index_of(field.kind) else bad_handle(:no_such_record)
   layout = @records[index].layout
-  if layout.is_too_old_for(field) { record_is_too_old() }
-  if not layout.has_field(field) { from_another_layout() }
+  if layout.is_too_old_for(field) { bad_handle(:record_is_too_old) }
+  if not layout.has_field(field) { bad_handle(:from_another_layout) }
   index
 }
-
-fn no_such_record() -> never { panic("the message has no record of this field's kind") }
-fn record_is_too_old() -> never { panic("the record is too old for this field") }
 
 fn Field.store<T: Value>(self, value: T, edit bytes: [u8]) {
   proved require bytes.size == T.width

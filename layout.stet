@@ -186,7 +186,16 @@ fn Layout.is_too_old_for<T>(self, field: Field<T>) -> Bool {
     and @fields.all(placed => placed.name_hash != field.name_hash)
 }
 
-fn from_another_layout() -> never { panic("the field is from another layout of this kind") }
+type HandleMistake = no_such_record | record_is_too_old | from_another_layout
+
+// These panics share a function, so that a claim can name them all at once.
+fn bad_handle(mistake: HandleMistake) -> never {
+  match mistake {
+    :no_such_record => panic("the message has no record of this field's kind")
+    :record_is_too_old => panic("the record is too old for this field")
+    :from_another_layout => panic("the field is from another layout of this kind")
+  }
+}
 
 // Returns where the last field ends that lies wholly within a record of `room` bytes.
 fn Layout.whole_fields_within(self, room: RecordSize) -> RecordSize {

@@ -173,8 +173,9 @@ pub fn Record.get<T: Value + Plain>(self, field: Field<T>) -> T {
   }
 
   claim @layout.admits(field)
-  claim never panics except [from_another_layout]
-  claim if @layout.admits(field) { from_another_layout never called }
+  claim never panics except [bad_handle]
+  claim if @layout.admits(field) { bad_handle never called }
+  claim before bad_handle(mistake) { mistake == :from_another_layout }
 
   claim never allocates
   claim terminates
@@ -191,7 +192,9 @@ pub fn Record.has<T: Value>(self, field: Field<T>) -> Bool {
   claim @layout.admits(field)
 
   // Past the schema's own fields there are only zeros, so a newer field reads as its default.
-  if not (@layout.has_field(field) or @layout.is_too_old_for(field)) { from_another_layout() }
+  if not (@layout.has_field(field) or @layout.is_too_old_for(field)) {
+    bad_handle(:from_another_layout)
+  }
 
   field.offset + T.width <= @bytes.size
 }
