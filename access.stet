@@ -107,7 +107,7 @@ fn Message.grow(edit self, index: Size, end: Int) {
 spec fn PlacedRecord.is_grown_from(self, before: PlacedRecord, kind: u32, end: Int) -> Bool {
   @layout == before.layout
     and @at == before.at
-    and @need == before.need
+    and @is_required_extension == before.is_required_extension
     and @size == if @layout.kind == kind { max(before.size, end) } else { before.size }
 }
 

@@ -7,19 +7,25 @@ pub type Need = required | optional
 
 // Starts a message with its first record. Every field has its default.
 pub fn Message.new(root: Layout) -> Message {
-  claim result.records == [PlacedRecord { layout: root, at: 0, size: root.size, need: :required }]
+  claim result.records == [PlacedRecord { layout: root, at: 0, size: root.size }]
   claim every i in 16..result.block.size { result.block[i] == 0 }
 
   var block = List<u8>()
   put_blank_record(edit block, root, flags: 0)
-  first = PlacedRecord { layout: root, at: 0, size: root.size, need: :required }
+  first = PlacedRecord { layout: root, at: 0, size: root.size }
   Message { block, records: [first] }
 }
 
 // Adds an extension, of a kind that the message doesn't have yet. Every field has its default.
 // Links are u32s, so the records before it have to take less than 4 GiB.
 pub fn Message.add(edit self, layout: Layout, need: Need) {
-  spec added = PlacedRecord { layout, at: old @block.size, size: layout.size, need }
+  spec added = PlacedRecord {
+    layout,
+    at: old @block.size,
+    size: layout.size,
+    is_required_extension: need == :required,
+  }
+
   claim @records == old @records + [added]
   claim every i in old @block.size + 16..@block.size { @block[i] == 0 }
 
@@ -34,7 +40,12 @@ pub fn Message.add(edit self, layout: Layout, need: Need) {
   at = @block.size
   @block.store_le32(@records[@records.size - 1].at + link_offset, u32(at))
   put_blank_record(edit @block, layout, flags: if need == :required { required_flag } else { 0 })
-  @records.push(PlacedRecord { layout, at, size: layout.size, need })
+  @records.push(PlacedRecord {
+    layout,
+    at,
+    size: layout.size,
+    is_required_extension: need == :required,
+  })
 }
 
 fn put_blank_record(edit block: List<u8>, layout: Layout, flags: u32) {

@@ -29,7 +29,7 @@ internal fn send(request: Message, receiver: Schema) fails Refusal {
 }
 
 spec fn Schema.can_take(self, request: Message, record: PlacedRecord) -> Bool {
-  layout = @layout_of(record.layout.kind) else return record.need == :optional
+  layout = @layout_of(record.layout.kind) else return not record.is_required_extension
   request.known_fields_fit(record, layout.size)
     and not request.sets_unknown_from(record, layout.size)
 }
@@ -247,10 +247,9 @@ spec fn Message.is_named_in<T: Value>(self, losses: [Loss], field: Field<T>) -> 
 internal fn ask(caller: Schema, answer: Message) fails Refusal {
   claim if caller.agrees_with(answer) {
     succeeds == every record in answer.records {
-      record.need == :optional
-        or record.at == 0
-        or (caller.layout_of(record.layout.kind) is some(layout)
-          and answer.fits(record, layout.size))
+      if record.is_required_extension {
+        caller.layout_of(record.layout.kind) is some(layout) and answer.fits(record, layout.size)
+      }
     }
   }
 
@@ -291,5 +290,5 @@ internal fn is_answered_as_set<T: Value + Plain>(
 }
 
 spec fn Message.requires_extension(self, kind: u32) -> Bool {
-  kind != @records[0].layout.kind and @record_of(kind) is some(record) and record.need == :required
+  @record_of(kind) is some(record) and record.is_required_extension
 }

@@ -105,7 +105,7 @@ simd fn Message.mismatch_in_batch(self, offer: [u8], first: Size) -> Mismatch? {
   var marks = Marks {}
   if @mark_offered(offer, first, edit marks) is some(at) { return :repeat_at(at) }
   for index in first..min(first + batch_size, @records.size) {
-    if @records[index].is_required_extension() and not marks.has(index - first) {
+    if @records[index].is_required_extension and not marks.has(index - first) {
       return :lacks(@records[index].layout.kind)
     }
   }
@@ -114,7 +114,7 @@ simd fn Message.mismatch_in_batch(self, offer: [u8], first: Size) -> Mismatch? {
 }
 
 spec fn PlacedRecord.is_missing_from(self, offer: [u8]) -> Bool {
-  @is_required_extension() and not has_kind_before(offer, @layout.kind, offer.size)
+  @is_required_extension and not has_kind_before(offer, @layout.kind, offer.size)
 }
 
 // Returns the offset of the offer's first record that repeats one of the message's kinds.
@@ -156,7 +156,7 @@ fn Message.check_many_required(self, offer: [u8]) fails Refusal {
 spec fn Message.is_short_at(self, offer: [u8], at: Int) -> Bool {
   is_record(offer, at)
     and @record_of(u32(kind_at(offer, at))) is some(record)
-    and record.is_required_extension()
+    and record.is_required_extension
     and not @fits(record, size_at(offer, at))
 }
 
@@ -176,7 +176,7 @@ fn Message.find_short_of_room(self, offer: [u8]) -> Size? {
     proof follow_link(offer, at)
     if @index_of(offer.load_le32(at + kind_offset)) is some(index) {
       record = @records[index]
-      if record.is_required_extension() and not @is_whole_within(record, offer.load_le32(at)) {
+      if record.is_required_extension and not @is_whole_within(record, offer.load_le32(at)) {
         earliest = min(index, earliest else index)
       }
     }

@@ -11,7 +11,7 @@ pub type Message {
   // The index of each record that was taken over, by its kind. Any that were added come after them.
   taken_indexes: Map<u32, Size> = Map(),
 }
-  claim @records.size >= 1 and @records[0].at == 0 and @records[0].need == :required
+  claim @records.size >= 1 and @records[0].at == 0 and not @records[0].is_required_extension
   claim every record in @records { record.end() <= @block.size and record.has_header_in(@block) }
   claim every record in @records {
     record.has_whole_fields() and record.has_clear_room_in(@block)

@@ -54,9 +54,8 @@ pub fn Schema.take_over(self, bytes: [u8]) -> Message fails Refusal {
     proof kinds_are_within_total(self, message)
     if message.block.size > u32.max_value() { fail Refusal.too_long }
 
-    need: Need = if header.is_required { :required } else { :optional }
     spec before = message
-    message.take_extension(layout, need, bytes[at..at + size])
+    message.take_extension(layout, header.is_required, bytes[at..at + size])
     proof take_a_record(self, bytes, before, message, at)
     proof count_a_kind(self, before, message)
     at = header.next
@@ -164,7 +163,7 @@ fn Layout.size_to_keep(self, record: [u8]) -> RecordSize fails Refusal {
 // Starts a message with a copy of a block's first record, apart from its required bit.
 fn take_first(layout: Layout, bytes: [u8]) -> Message {
   proved require layout.can_hold(bytes)
-  claim result.records == [PlacedRecord { layout, at: 0, size: bytes.size, need: :required }]
+  claim result.records == [PlacedRecord { layout, at: 0, size: bytes.size }]
   claim result.has_body_of(result.records[0], bytes, 0) and result.taken_indexes.size == 1
 
   var block = List<u8>()
@@ -173,15 +172,26 @@ fn take_first(layout: Layout, bytes: [u8]) -> Message {
 
   var taken_indexes = Map<u32, Size>()
   taken_indexes[layout.kind] = 0
-  first = PlacedRecord { layout, at: 0, size: bytes.size, need: :required }
+  first = PlacedRecord { layout, at: 0, size: bytes.size }
   Message { block, records: [first], taken_indexes }
 }
 
-fn Message.take_extension(edit self, take layout: Layout, need: Need, bytes: [u8]) {
-  proved require layout.can_hold(bytes), flags_at(bytes, 0) == Int(need == :required)
+fn Message.take_extension(
+  edit self,
+  take layout: Layout,
+  is_required_extension: Bool,
+  bytes: [u8],
+) {
+  proved require layout.can_hold(bytes), flags_at(bytes, 0) == Int(is_required_extension)
   proved require @index_of(layout.kind) is none, @taken_indexes.size == @records.size
   proved require @block.size <= u32.max_value()
-  spec added = PlacedRecord { layout: old layout, at: old @block.size, size: bytes.size, need }
+  spec added = PlacedRecord {
+    layout: old layout,
+    at: old @block.size,
+    size: bytes.size,
+    is_required_extension,
+  }
+
   claim @records == old @records + [added] and @has_body_of(added, bytes, 0)
   claim every record in old @records { @has_body_of(record, old @block, record.at) }
   claim @taken_indexes.size == @records.size
@@ -189,7 +199,7 @@ fn Message.take_extension(edit self, take layout: Layout, need: Need, bytes: [u8
   at = @block.size
   append_with_room(edit @block, @records[@records.size - 1].at, bytes, layout)
   @taken_indexes[layout.kind] = @records.size
-  @records.push(PlacedRecord { layout, at, size: bytes.size, need })
+  @records.push(PlacedRecord { layout, at, size: bytes.size, is_required_extension })
 }
 
 // The bytes are a record of this kind, and don't end inside one of its fields.

@@ -5,7 +5,22 @@ part of paramblock
 // A record that was taken over may not have its layout's size. A longer one ends in unknown bytes,
 // and a shorter one is followed by room for the rest of its fields. If its kind is unknown, its
 // layout has no fields.
-type PlacedRecord { layout: Layout, at: Size, size: RecordSize, need: Need }
+type PlacedRecord {
+  layout: Layout,
+  at: Size,
+  size: RecordSize,
+
+  // The header's required bit, which the first record never has.
+  is_required_extension: Bool = false,
+}
+
+// The need that a loss reports. No receiver may skip the first record, so it counts as required
+// without a bit to say so.
+fn PlacedRecord.need(self) -> Need {
+  claim (result == :optional) == (@at > 0 and @flags() == 0)
+
+  if @at == 0 or @is_required_extension { :required } else { :optional }
+}
 
 spec fn PlacedRecord.end(self) -> Int { @at + max(@size, @layout.size) }
 
@@ -18,9 +33,7 @@ spec fn PlacedRecord.has_clear_room_in(self, block: [u8]) -> Bool {
   every i in @at + @size..@end() { block.get(i) == 0 }
 }
 
-spec fn PlacedRecord.flags(self) -> Int {
-  if @at > 0 and @need == :required { 1 } else { 0 }
-}
+spec fn PlacedRecord.flags(self) -> Int { Int(@is_required_extension) }
 
 spec fn PlacedRecord.has_header_in(self, block: [u8]) -> Bool {
   size_at(block, @at) == @size

@@ -69,7 +69,7 @@ pub fn Message.reduce_for(self, description: [u8]) -> Reduction fails Refusal {
 
     known_at = found else {
       losses.push(record.loss(none))
-      if record.need == :required { is_possible = false }
+      if record.is_required_extension { is_possible = false }
       proof drop_a_record(self, description, block, index)
       continue
     }
@@ -122,7 +122,7 @@ fn Message.list_fields_lost(self, edit losses: List<Loss>, record: PlacedRecord,
 }
 
 fn PlacedRecord.loss(self, take field_name: Text?) -> Loss {
-  Loss { kind: @layout.kind, record: @layout.name, field: field_name, need: @need }
+  Loss { kind: @layout.kind, record: @layout.name, field: field_name, need: @need() }
 }
 
 spec fn Reduction.block(self) -> [u8]? {
@@ -140,7 +140,7 @@ spec fn Reduction.losses(self) -> [Loss] {
 }
 
 spec fn PlacedRecord.is_refused_by(self, description: [u8]) -> Bool {
-  @need == :required and not has_kind(description, @layout.kind)
+  @is_required_extension and not has_kind(description, @layout.kind)
 }
 
 // The size that a description gives this kind of record, or 0 if it doesn't have the kind.
@@ -160,7 +160,7 @@ spec fn Message.losses_before(self, description: [u8], count: Int) -> [Loss] {
     + if has_kind(description, layout.kind) {
       @lost_by_cutting(record, room_for(description, layout.kind))
     } else {
-      [Loss { kind: layout.kind, record: layout.name, field: none, need: record.need }]
+      [Loss { kind: layout.kind, record: layout.name, field: none, need: record.need() }]
     }
 }
 
@@ -171,7 +171,7 @@ spec fn Message.lost_by_cutting(self, record: PlacedRecord, room: Int) -> [Loss]
     kind: layout.kind,
     record: layout.name,
     field: none,
-    need: record.need,
+    need: record.need(),
     is_unknown_fields: true,
   }
 
@@ -193,7 +193,7 @@ spec fn Message.fields_lost(self, record: PlacedRecord, room: Int, count: Int) -
           kind: layout.kind,
           record: layout.name,
           field: placed.declared.name,
-          need: record.need,
+          need: record.need(),
         },
       ]
     } else {

@@ -143,7 +143,7 @@ spec fn Message.has_room_for(self, record: PlacedRecord, offer: [u8], done: Int)
 // Whether the offer has each required extension, with room for what's set in it.
 spec fn Message.has_room_for_required(self, offer: [u8]) -> Bool {
   every record in @records {
-    if record.at > 0 and record.need == :required { @has_room_for(record, offer, offer.size) }
+    if record.is_required_extension { @has_room_for(record, offer, offer.size) }
   }
 }
 
@@ -234,10 +234,10 @@ fn Message.check_required(self, offer: [u8]) fails Refusal {
   var first_short: u32? = none
   for index, record in @records {
     invariant (first_short is none) == every i in 1..index {
-      if @records[i].need == :required { @has_room_for(@records[i], offer, offer.size) }
+      if @records[i].is_required_extension { @has_room_for(@records[i], offer, offer.size) }
     }
 
-    if not record.is_required_extension() { continue }
+    if not record.is_required_extension { continue }
     kind = record.layout.kind
     at = find_record(offer, kind) else fail Refusal.not_offered(kind)
     if first_short is none and not @is_whole_within(record, offer.load_le32(at)) {
@@ -247,8 +247,6 @@ fn Message.check_required(self, offer: [u8]) fails Refusal {
 
   if first_short is some(kind) { fail Refusal.no_room(kind) }
 }
-
-fn PlacedRecord.is_required_extension(self) -> Bool { @at > 0 and @need == :required }
 
 // Whether a reply that has `room` bytes for a record leaves out nothing that's set in it.
 fn Message.is_whole_within(self, record: PlacedRecord, room: RecordSize) -> Bool {
