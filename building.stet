@@ -10,10 +10,7 @@ pub fn Message.new(root: Layout) -> Message {
   claim result.records == [PlacedRecord { layout: root, at: 0, size: root.size }]
   claim every i in 16..result.block.size { result.block[i] == 0 }
 
-  var block = List<u8>()
-  put_blank_record(edit block, root, flags: 0)
-  first = PlacedRecord { layout: root, at: 0, size: root.size }
-  Message { block, records: [first] }
+  Message.starting_with(PlacedRecord { layout: root, at: 0, size: root.size }, body: [])
 }
 
 // Adds an extension, of a kind that the message doesn't have yet. Every field has its default.
@@ -37,27 +34,67 @@ pub fn Message.add(edit self, layout: Layout, need: Need) {
   if @record_of(layout.kind) is not none { panic("the message already has a record of this kind") }
   if @block.size > u32.max_value() { panic("the message is too long for a link to reach its end") }
 
-  at = @block.size
-  @block.store_le32(@records[@records.size - 1].at + link_offset, u32(at))
-  put_blank_record(edit @block, layout, flags: if need == :required { required_flag } else { 0 })
-  @records.push(PlacedRecord {
-    layout,
-    at,
-    size: layout.size,
-    is_required_extension: need == :required,
-  })
+  is_required_extension = need == :required
+  @append(
+    PlacedRecord { layout, at: @block.size, size: layout.size, is_required_extension },
+    body: [],
+  )
 }
 
-fn put_blank_record(edit block: List<u8>, layout: Layout, flags: u32) {
-  spec at = old block.size
-  claim block.size == at + layout.size and block[..at] == old block
-  claim size_at(block, at) == layout.size and kind_at(block, at) == layout.kind
-  claim link_at(block, at) == 0 and flags_at(block, at) == flags
-  claim every i in at + 16..block.size { block[i] == 0 }
+// A message gets its records from this and `append`, whether it's built or taken over. `body` goes
+// after the record's header, and any fields that it doesn't reach have their defaults.
+fn Message.starting_with(take first: PlacedRecord, body: [u8]) -> Message {
+  proved require first.at == 0, not first.is_required_extension, first.can_hold(body)
+  claim result.records == [old first]
+  claim ends_with_padded(result.block, 16, body)
 
-  block.put_le32(u32(layout.size))
-  block.put_le32(layout.kind)
-  block.put_le32(0)
-  block.put_le32(flags)
-  block.grow_by(layout.size - header_size, 0)
+  var block = List<u8>()
+  first.put_into(edit block, body)
+  Message { block, records: [first] }
+}
+
+inline fn Message.append(edit self, take record: PlacedRecord, body: [u8]) {
+  proved require record.at == @block.size, record.at <= u32.max_value()
+  proved require @index_of(record.layout.kind) is none, record.can_hold(body)
+  claim @records == old @records + [old record]
+  claim ends_with_padded(@block, old @block.size + 16, body)
+  claim every earlier in old @records {
+    every i in earlier.at + 16..earlier.end() { @block[i] == (old @block)[i] }
+  }
+
+  @block.store_le32(@records[@records.size - 1].at + link_offset, u32(record.at))
+  record.put_into(edit @block, body)
+  @records.push(record)
+}
+
+spec fn PlacedRecord.can_hold(self, body: [u8]) -> Bool {
+  @has_whole_fields() and 16 + body.size <= @size
+}
+
+// Ends a block with this record, and with room for the fields that it lacks, so that setting one
+// won't allocate.
+inline fn PlacedRecord.put_into(self, edit block: List<u8>, body: [u8]) {
+  proved require @at == block.size, @can_hold(body)
+  claim block.size == @end() and block[..@at] == old block
+  claim @has_header_in(block) and ends_with_padded(block, @at + 16, body)
+
+  var header = [u8(0); header_size]
+  header.store_le32(0, u32(@size))
+  header.store_le32(kind_offset, @layout.kind)
+  if @is_required_extension { header.store_le32(flags_offset, required_flag) }
+
+  room = max(@size, @layout.size)
+  block.reserve(room)
+  block.extend(header)
+  block.extend(body)
+  block.grow_to(@at + room, 0)
+}
+
+// From `start` on, the block has `body` and then only zeros.
+spec fn ends_with_padded(block: [u8], start: Int, body: [u8]) -> Bool {
+  end = start + body.size
+  0 <= start
+    and end <= block.size
+    and block[start..end] == body
+    and every i in end..block.size { block[i] == 0 }
 }

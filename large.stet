@@ -6,7 +6,7 @@
 
 part of paramblock
 
-fn Message.is_large(self) -> Bool { @taken_indexes.size > 64 }
+fn Message.is_large(self) -> Bool { not @taken_indexes.is_empty() }
 
 // Does the work of `index_of` for a large message.
 fn Message.look_up(self, kind: u32) -> Size? {

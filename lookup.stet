@@ -2,6 +2,10 @@
 
 part of paramblock
 
+// Searching a few records is faster than hashing. This is well above what a real call has, and
+// still limits the searching that a hostile block can cause. No answer depends on it.
+const max_searched_records = 64
+
 inline fn Message.record_of(self, kind: u32) -> read PlacedRecord? {
   claim (result is not none) == @records.any(record => record.layout.kind == kind)
   claim if result is some(record) { record.layout.kind == kind and @records.has(record) }
@@ -17,4 +21,16 @@ inline fn Message.index_of(self, kind: u32) -> Size? {
 
   if @is_large() { return @look_up(kind) }
   @records.find_where(record => record.layout.kind == kind)
+}
+
+// Brings the hash table up to date while a block is being taken over, once it's worth having one.
+fn Message.index_if_many(edit self) {
+  claim @records == old @records and @block == old @block
+
+  if @records.size <= max_searched_records { return }
+  for index in @taken_indexes.size..@records.size {
+    invariant @taken_indexes.size == index and are_indexed(@records, @taken_indexes)
+
+    @taken_indexes[@records[index].layout.kind] = index
+  }
 }

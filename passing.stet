@@ -22,14 +22,15 @@ pub fn Schema.take_over(self, bytes: [u8]) -> Message fails Refusal {
 
   first = read_header(bytes, 0)
   if first.kind != @root.kind { fail Refusal.wrong_root(first.kind) }
-  var message = take_first(@root, bytes[..@root.size_to_keep(bytes[..first.size])])
+  root_size = @root.size_to_keep(bytes[..first.size])
+  root = PlacedRecord { layout: @root, at: 0, size: root_size }
+  var message = Message.starting_with(root, bytes[header_size..root_size])
 
   proof follow_link(bytes, 0)
   proof take_the_first(self, bytes, message)
   var at = first.next
   while at != 0 {
     invariant at == 0 or is_record(bytes, at)
-    invariant message.taken_indexes.size == message.records.size
     invariant message.has_taken_before(bytes, self, if at == 0 { bytes.size } else { at })
     invariant message.block.size
       <= (if at == 0 { bytes.size } else { at }) + @size_of_kinds_in(message)
@@ -54,8 +55,16 @@ pub fn Schema.take_over(self, bytes: [u8]) -> Message fails Refusal {
     proof kinds_are_within_total(self, message)
     if message.block.size > u32.max_value() { fail Refusal.too_long }
 
+    record = PlacedRecord {
+      layout,
+      at: message.block.size,
+      size,
+      is_required_extension: header.is_required,
+    }
+
     spec before = message
-    message.take_extension(layout, header.is_required, bytes[at..at + size])
+    message.append(record, bytes[at + header_size..at + size])
+    message.index_if_many()
     proof take_a_record(self, bytes, before, message, at)
     proof count_a_kind(self, before, message)
     at = header.next
@@ -158,59 +167,4 @@ fn Layout.size_to_keep(self, record: [u8]) -> RecordSize fails Refusal {
   if record.size >= @size { return record.size }
   @check_tail(record)
   @whole_fields_within(record.size)
-}
-
-// Starts a message with a copy of a block's first record, apart from its required bit.
-fn take_first(layout: Layout, bytes: [u8]) -> Message {
-  proved require layout.can_hold(bytes)
-  claim result.records == [PlacedRecord { layout, at: 0, size: bytes.size }]
-  claim result.has_body_of(result.records[0], bytes, 0) and result.taken_indexes.size == 1
-
-  var block = List<u8>()
-  append_with_room(edit block, 0, bytes, layout)
-  block.store_le32(flags_offset, 0)
-
-  var taken_indexes = Map<u32, Size>()
-  taken_indexes[layout.kind] = 0
-  first = PlacedRecord { layout, at: 0, size: bytes.size }
-  Message { block, records: [first], taken_indexes }
-}
-
-fn Message.take_extension(
-  edit self,
-  take layout: Layout,
-  is_required_extension: Bool,
-  bytes: [u8],
-) {
-  proved require layout.can_hold(bytes), flags_at(bytes, 0) == Int(is_required_extension)
-  proved require @index_of(layout.kind) is none, @taken_indexes.size == @records.size
-  proved require @block.size <= u32.max_value()
-  spec added = PlacedRecord {
-    layout: old layout,
-    at: old @block.size,
-    size: bytes.size,
-    is_required_extension,
-  }
-
-  claim @records == old @records + [added] and @has_body_of(added, bytes, 0)
-  claim every record in old @records { @has_body_of(record, old @block, record.at) }
-  claim @taken_indexes.size == @records.size
-
-  at = @block.size
-  append_with_room(edit @block, @records[@records.size - 1].at, bytes, layout)
-  @taken_indexes[layout.kind] = @records.size
-  @records.push(PlacedRecord { layout, at, size: bytes.size, is_required_extension })
-}
-
-// The bytes are a record of this kind, and don't end inside one of its fields.
-spec fn Layout.can_hold(self, bytes: [u8]) -> Bool {
-  16 <= bytes.size <= u32.max_value()
-    and kind_at(bytes, 0) == @kind
-    and (bytes.size >= @size or @whole_fields_within(bytes.size) == bytes.size)
-}
-
-// Appends a record, and room for the fields that it lacks, so that setting one won't allocate.
-fn append_with_room(edit block: List<u8>, last_at: Size, record: [u8], layout: Layout) {
-  append_record(edit block, last_at, record)
-  if record.size < layout.size { block.grow_by(layout.size - record.size, 0) }
 }

@@ -61,7 +61,8 @@ pub fn Schema.blank(self) -> List<u8> {
   for count, layout in @extensions {
     invariant message.records.size == count + 1 and message.records[0].layout == @root
     invariant every i in 1..=count {
-      message.records[i].layout == @extensions[i - 1] and message.records[i].need() == :optional
+      message.records[i].layout == @extensions[i - 1]
+        and not message.records[i].is_required_extension
     }
 
     invariant every record in message.records {
