@@ -6,6 +6,10 @@ part of paramblock
 // still limits the searching that a hostile block can cause. No answer depends on it.
 const max_searched_records = 64
 
+// This is false for a message that was built, however many records it has, since this side chose
+// their number.
+fn Message.took_over_many(self) -> Bool { not @taken_indexes.is_empty() }
+
 inline fn Message.record_of(self, kind: u32) -> read PlacedRecord? {
   claim (result is not none) == @records.any(record => record.layout.kind == kind)
   claim if result is some(record) { record.layout.kind == kind and @records.has(record) }
@@ -19,12 +23,27 @@ inline fn Message.index_of(self, kind: u32) -> Size? {
     index < @records.size and @records[index].layout.kind == kind
   }
 
-  if @is_large() { return @look_up(kind) }
+  if @took_over_many() { return @look_up(kind) }
   @records.find_where(record => record.layout.kind == kind)
 }
 
+// Looks in the hash table, and then at the records that were added since it was made.
+fn Message.look_up(self, kind: u32) -> Size? {
+  claim (result is not none) == @records.any(record => record.layout.kind == kind)
+  claim if result is some(index) {
+    index < @records.size and @records[index].layout.kind == kind
+  }
+
+  if @taken_indexes.get(kind) is some(index) { return index }
+  for index in @taken_indexes.size..@records.size {
+    if @records[index].layout.kind == kind { return index }
+  }
+
+  none
+}
+
 // Brings the hash table up to date while a block is being taken over, once it's worth having one.
-fn Message.index_if_many(edit self) {
+inline fn Message.index_if_many(edit self) {
   claim @records == old @records and @block == old @block
 
   if @records.size <= max_searched_records { return }

@@ -3,6 +3,7 @@
 pub module
 
 part format, chain, values, trial, layout, schema, reading
-part message, placed, lookup, large, building, access, passing, reply, reduce, short
+part message, placed, lookup, building, access, passing, short
+part offer, matching, many, reply, reduce
 part exchange, proofs/fields, proofs/replying, proofs/reducing, proofs/exchanging, proofs/passing_on
 part proofs/shortening

@@ -47,7 +47,7 @@ pub fn Message.reduce_for(self, description: [u8]) -> Reduction fails Refusal {
   claim terminates
 
   @check_offer(description)
-  offsets = if @is_large() { @offsets_in(description) } else { none }
+  finder = @record_finder(description)
 
   var block = List<u8>(), last_at = 0, losses = List<Loss>(), is_possible = true
   for index, record in @records {
@@ -61,13 +61,7 @@ pub fn Message.reduce_for(self, description: [u8]) -> Reduction fails Refusal {
     }
 
     kind = record.layout.kind
-    found: Size? = if offsets is some(by_kind) {
-      by_kind.get(kind)
-    } else {
-      find_record(description, kind)
-    }
-
-    known_at = found else {
+    known_at = finder.find(description, kind) else {
       losses.push(record.loss(none))
       if record.is_required_extension { is_possible = false }
       proof drop_a_record(self, description, block, index)

@@ -160,94 +160,6 @@ spec fn Message.answered_byte(self, offer: [u8], at: Int, i: Int) -> u8? {
   offer.get(i)
 }
 
-// An offer has to be of this message's call. A record that the message has may come once, and any
-// other has to be optional.
-spec fn Message.accepts_offer(self, offer: [u8]) -> Bool {
-  kind_at(offer, 0) == @records[0].layout.kind and every at: Int {
-    if is_record(offer, at) { @accepts_slot(offer, at) }
-  }
-}
-
-spec fn Message.accepts_slot(self, offer: [u8], at: Int) -> Bool {
-  if not (0 <= at and has_sound_header(offer, at)) { return false }
-  if @record_of(u32(kind_at(offer, at))) is none { return flags_at(offer, at) == 0 }
-  is_first_of_its_kind(offer, at)
-}
-
-// Checks the headers of a block that says what the other side has room for.
-fn Message.check_offer(self, offer: [u8]) fails Refusal {
-  claim succeeds == @accepts_offer(offer)
-
-  if @is_large() {
-    @check_slots(offer, is_large: true)
-  } else {
-    @check_slots(offer, is_large: false)
-  }
-}
-
-// This is inline so that a small message's loop has nothing of a large one's in it.
-inline fn Message.check_slots(self, offer: [u8], is_large: Bool) fails Refusal {
-  claim succeeds == @accepts_offer(offer)
-
-  first_repeat = if is_large { @find_repeat(offer) } else { none }
-  var at = 0, seen = SeenKinds {}
-  loop {
-    invariant at == 0 or kind_at(offer, 0) == @records[0].layout.kind
-    invariant every earlier in 0..at {
-      if is_record(offer, earlier) { @accepts_slot(offer, earlier) }
-    }
-
-    invariant every earlier in 0..at {
-      if is_record(offer, earlier) and @record_of(u32(kind_at(offer, earlier))) is not none {
-        is_large or seen.may_have(kind_at(offer, earlier))
-      }
-    }
-
-    decreases offer.size - at
-
-    proof follow_link(offer, at)
-
-    header = read_header(offer, at)
-    if at == 0 and header.kind != @records[0].layout.kind { fail Refusal.wrong_root(header.kind) }
-
-    if @record_of(header.kind) is not none {
-      is_repeat = if is_large { first_repeat == at } else { seen.is_repeat(offer, at, header.kind) }
-
-      if is_repeat { fail Refusal.repeated(header.kind) }
-    } else if header.is_required {
-      fail Refusal.unknown_required(header.kind)
-    }
-
-    if header.next == 0 { break }
-    at = header.next
-  }
-}
-
-// Checks that no required extension would be left out of a reply, or lose a field that's set.
-fn Message.check_required(self, offer: [u8]) fails Refusal {
-  proved require @accepts_offer(offer)
-  claim succeeds == @has_room_for_required(offer)
-
-  if @is_large() { return @check_many_required(offer) }
-
-  // An extension that wasn't offered is reported ahead of any that's short of room.
-  var first_short: u32? = none
-  for index, record in @records {
-    invariant (first_short is none) == every i in 1..index {
-      if @records[i].is_required_extension { @has_room_for(@records[i], offer, offer.size) }
-    }
-
-    if not record.is_required_extension { continue }
-    kind = record.layout.kind
-    at = find_record(offer, kind) else fail Refusal.not_offered(kind)
-    if first_short is none and not @is_whole_within(record, offer.load_le32(at)) {
-      first_short = kind
-    }
-  }
-
-  if first_short is some(kind) { fail Refusal.no_room(kind) }
-}
-
 // Whether a reply that has `room` bytes for a record leaves out nothing that's set in it.
 fn Message.is_whole_within(self, record: PlacedRecord, room: RecordSize) -> Bool {
   proved require @records.has(record)

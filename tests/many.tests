@@ -1,5 +1,5 @@
-// A large message that was taken over has its own way of matching an offer. It has to give the
-// answers that the same message gives if it's built.
+// A message that took over many records, which is what "large" means here, has its own way of
+// matching an offer. It has to give the answers that the same message gives if it's built.
 
 import paramblock { Layout, Message, Schema, field }
 import ./blocks { raw, junk }

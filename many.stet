@@ -1,27 +1,7 @@
-// Matching an offer with a message of very many records.
-//
-// A small message searches the offer once for each record, which is fastest. But the other side
-// chooses how many records a message that was taken over has, and with a million on each side that
-// would take hours. So a large message walks the offer, and looks up each kind that it finds.
+// How a message that took over many records matches an offer: it walks the offer, and looks up each
+// kind that it finds. Only matching.stet calls this code.
 
 part of paramblock
-
-fn Message.is_large(self) -> Bool { not @taken_indexes.is_empty() }
-
-// Does the work of `index_of` for a large message.
-fn Message.look_up(self, kind: u32) -> Size? {
-  claim (result is not none) == @records.any(record => record.layout.kind == kind)
-  claim if result is some(index) {
-    index < @records.size and @records[index].layout.kind == kind
-  }
-
-  if @taken_indexes.get(kind) is some(index) { return index }
-  for index in @taken_indexes.size..@records.size {
-    if @records[index].layout.kind == kind { return index }
-  }
-
-  none
-}
 
 // Replying can't allocate, so it notes which records were offered in 16 KiB on the stack, a batch
 // at a time. The longest block that can be taken over has eight batches.
@@ -47,16 +27,19 @@ spec fn Message.is_repeated_at(self, offer: [u8], at: Int, first: Int, end: Int)
     and not is_first_of_its_kind(offer, at)
 }
 
+// `found` is the offset of the first such record, or none if there isn't one.
+spec fn Message.is_first_repeat(self, found: Size?, offer: [u8], first: Int, end: Int) -> Bool {
+  (if found is some(at) { @is_repeated_at(offer, at, first, end) }) and every other: Int {
+    if @is_repeated_at(offer, other, first, end) { found is some(at) and at <= other }
+  }
+}
+
 // Marks those records of the batch from `first` that the offer has. If one of them comes twice, it
 // stops there and returns that offset. The offer needn't have been checked.
 fn Message.mark_offered(self, offer: [u8], first: Size, edit marks: Marks) -> Size? {
   proved require every index: BatchIndex { not marks.has(index) }
   spec end = min(first + batch_size, @records.size)
-  claim if result is some(found) { @is_repeated_at(offer, found, first, end) }
-  claim every other: Int {
-    if @is_repeated_at(offer, other, first, end) { result is some(found) and found <= other }
-  }
-
+  claim @is_first_repeat(result, offer, first, end)
   claim if result is none {
     every i in first..end {
       marks.has(i - first) == has_kind_before(offer, @records[i].layout.kind, offer.size)
@@ -85,29 +68,55 @@ fn Message.mark_offered(self, offer: [u8], first: Size, edit marks: Marks) -> Si
   none
 }
 
-// What's wrong with an offer: the offset of a repeat, or else a required kind that it lacks.
-type Mismatch = repeat_at(Size) | lacks(u32)
+// Returns the offset of the offer's first record that repeats one of the message's kinds.
+fn Message.find_repeat(self, offer: [u8]) -> Size? {
+  claim @is_first_repeat(result, offer, 0, @records.size)
 
-// Compares an offer with the batch from `first`. A `simd` function isn't inlined, which keeps the
-// marks off a small message's stack.
-simd fn Message.mismatch_in_batch(self, offer: [u8], first: Size) -> Mismatch? {
-  spec end = min(first + batch_size, @records.size)
-  claim if result is some(:repeat_at(found)) { @is_repeated_at(offer, found, first, end) }
-  claim every other: Int {
-    if @is_repeated_at(offer, other, first, end) {
-      result is some(:repeat_at(found)) and found <= other
-    }
+  var earliest: Size? = none
+  for first in 0..@records.size by batch_size {
+    // A later batch may have an earlier repeat, so every batch has to be searched.
+    invariant @is_first_repeat(earliest, offer, 0, first)
+
+    at = @find_repeat_in_batch(offer, first) else continue
+    earliest = min(at, earliest else at)
   }
 
-  claim result is some(:repeat_at(_))
-    or (result is none) == every i in first..end { not @records[i].is_missing_from(offer) }
+  earliest
+}
+
+// A `simd` function isn't inlined, which keeps the marks off the stack of every other reply.
+simd fn Message.find_repeat_in_batch(self, offer: [u8], first: Size) -> Size? {
+  claim @is_first_repeat(result, offer, first, min(first + batch_size, @records.size))
 
   var marks = Marks {}
-  if @mark_offered(offer, first, edit marks) is some(at) { return :repeat_at(at) }
+  @mark_offered(offer, first, edit marks)
+}
+
+fn Message.check_many_required(self, offer: [u8]) fails Refusal {
+  proved require @accepts_offer(offer)
+  claim succeeds == @has_room_for_required(offer)
+
+  for first in 0..@records.size by batch_size {
+    invariant every i in 0..min(first, @records.size) { not @records[i].is_missing_from(offer) }
+
+    if @find_missing_in_batch(offer, first) is some(kind) { fail Refusal.not_offered(kind) }
+  }
+
+  if @find_without_room(offer) is some(index) { fail Refusal.no_room(@records[index].layout.kind) }
+}
+
+// Returns the kind of the batch's first required extension that the offer lacks. It's `simd` for
+// the same reason as `find_repeat_in_batch`.
+simd fn Message.find_missing_in_batch(self, offer: [u8], first: Size) -> u32? {
+  proved require @accepts_offer(offer)
+  spec end = min(first + batch_size, @records.size)
+  claim (result is none) == every i in first..end { not @records[i].is_missing_from(offer) }
+
+  var marks = Marks {}
+  _ = @mark_offered(offer, first, edit marks)  // An offer that was accepted has no repeat.
   for index in first..min(first + batch_size, @records.size) {
-    if @records[index].is_required_extension and not marks.has(index - first) {
-      return :lacks(@records[index].layout.kind)
-    }
+    record = @records[index]
+    if record.is_required_extension and not marks.has(index - first) { return record.layout.kind }
   }
 
   none
@@ -117,43 +126,8 @@ spec fn PlacedRecord.is_missing_from(self, offer: [u8]) -> Bool {
   @is_required_extension and not has_kind_before(offer, @layout.kind, offer.size)
 }
 
-// Returns the offset of the offer's first record that repeats one of the message's kinds.
-fn Message.find_repeat(self, offer: [u8]) -> Size? {
-  claim if result is some(found) { @is_repeated_at(offer, found, 0, @records.size) }
-  claim every other: Int {
-    if @is_repeated_at(offer, other, 0, @records.size) { result is some(found) and found <= other }
-  }
-
-  var earliest: Size? = none
-  for first in 0..@records.size by batch_size {
-    // A later batch may have an earlier repeat, so every batch has to be searched.
-    invariant every other: Int {
-      if @is_repeated_at(offer, other, 0, first) { earliest is some(found) and found <= other }
-    }
-
-    some(:repeat_at(at)) = @mismatch_in_batch(offer, first) else continue
-    earliest = min(at, earliest else at)
-  }
-
-  earliest
-}
-
-// Does the work of `check_required` for a large message.
-fn Message.check_many_required(self, offer: [u8]) fails Refusal {
-  proved require @accepts_offer(offer)
-  claim succeeds == @has_room_for_required(offer)
-
-  for first in 0..@records.size by batch_size {
-    invariant every i in 0..min(first, @records.size) { not @records[i].is_missing_from(offer) }
-
-    if @mismatch_in_batch(offer, first) is some(:lacks(kind)) { fail Refusal.not_offered(kind) }
-  }
-
-  if @find_short_of_room(offer) is some(index) { fail Refusal.no_room(@records[index].layout.kind) }
-}
-
 // Whether the offer has a required extension at `at`, with no room for something that's set in it.
-spec fn Message.is_short_at(self, offer: [u8], at: Int) -> Bool {
+spec fn Message.lacks_room_at(self, offer: [u8], at: Int) -> Bool {
   is_record(offer, at)
     and @record_of(u32(kind_at(offer, at))) is some(record)
     and record.is_required_extension
@@ -161,15 +135,15 @@ spec fn Message.is_short_at(self, offer: [u8], at: Int) -> Bool {
 }
 
 // Returns the index of the first required extension that's offered too little room.
-fn Message.find_short_of_room(self, offer: [u8]) -> Size? {
+fn Message.find_without_room(self, offer: [u8]) -> Size? {
   proved require @accepts_offer(offer)
-  claim (result is not none) == any at in 0..offer.size { @is_short_at(offer, at) }
+  claim (result is not none) == any at in 0..offer.size { @lacks_room_at(offer, at) }
   claim if result is some(index) { index < @records.size }
 
   var earliest: Size? = none, at = 0
   loop {
     invariant is_record(offer, at)
-    invariant (earliest is not none) == any earlier in 0..at { @is_short_at(offer, earlier) }
+    invariant (earliest is not none) == any earlier in 0..at { @lacks_room_at(offer, earlier) }
     invariant if earliest is some(index) { index < @records.size }
     decreases offer.size - at
 
@@ -186,29 +160,29 @@ fn Message.find_short_of_room(self, offer: [u8]) -> Size? {
   }
 }
 
-// Returns where a description that has been checked has each of the message's kinds.
-fn Message.offsets_in(self, description: [u8]) -> Map<u32, Size> {
-  proved require @accepts_offer(description)
+// Returns where an offer that has been checked has each of the message's kinds.
+fn Message.offsets_in(self, offer: [u8]) -> Map<u32, Size> {
+  proved require @accepts_offer(offer)
   claim every record in @records {
-    result.has(record.layout.kind) == has_kind(description, record.layout.kind)
+    result.has(record.layout.kind) == has_kind(offer, record.layout.kind)
   }
 
-  claim are_offsets_in(description, result)
+  claim are_offsets_in(offer, result)
 
   var offsets = Map<u32, Size>(), at = 0
   loop {
-    invariant is_record(description, at) and are_offsets_in(description, offsets)
+    invariant is_record(offer, at) and are_offsets_in(offer, offsets)
     invariant every earlier in 0..at {
-      if @answers(description, earlier) { offsets.has(u32(kind_at(description, earlier))) }
+      if @answers(offer, earlier) { offsets.has(u32(kind_at(offer, earlier))) }
     }
 
-    decreases description.size - at
+    decreases offer.size - at
 
-    proof follow_link(description, at)
-    kind = description.load_le32(at + kind_offset)
+    proof follow_link(offer, at)
+    kind = offer.load_le32(at + kind_offset)
     if @index_of(kind) is not none { offsets[kind] = at }
 
-    at = description.load_le32(at + link_offset)
+    at = offer.load_le32(at + link_offset)
     if at == 0 { return offsets }
   }
 }
