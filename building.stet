@@ -78,14 +78,12 @@ inline fn PlacedRecord.put_into(self, edit block: List<u8>, body: [u8]) {
   claim block.size == @end() and block[..@at] == old block
   claim @has_header_in(block) and ends_with_padded(block, @at + 16, body)
 
-  var header = [u8(0); header_size]
-  header.store_le32(0, u32(@size))
-  header.store_le32(kind_offset, @layout.kind)
-  if @is_required_extension { header.store_le32(flags_offset, required_flag) }
-
   room = max(@size, @layout.size)
   block.reserve(room)
-  block.extend(header)
+  block.put_le32(u32(@size))
+  block.put_le32(@layout.kind)
+  block.put_le32(0)
+  block.put_le32(if @is_required_extension { required_flag } else { 0 })
   block.extend(body)
   block.grow_to(@at + room, 0)
 }

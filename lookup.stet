@@ -8,7 +8,7 @@ const max_searched_records = 64
 
 // This is false for a message that was built, however many records it has, since this side chose
 // their number.
-fn Message.took_over_many(self) -> Bool { not @taken_indexes.is_empty() }
+fn Message.took_over_many(self) -> Bool { @taken_indexes.size > max_searched_records }
 
 inline fn Message.record_of(self, kind: u32) -> read PlacedRecord? {
   claim (result is not none) == @records.any(record => record.layout.kind == kind)
@@ -40,16 +40,4 @@ fn Message.look_up(self, kind: u32) -> Size? {
   }
 
   none
-}
-
-// Brings the hash table up to date while a block is being taken over, once it's worth having one.
-inline fn Message.index_if_many(edit self) {
-  claim @records == old @records and @block == old @block
-
-  if @records.size <= max_searched_records { return }
-  for index in @taken_indexes.size..@records.size {
-    invariant @taken_indexes.size == index and are_indexed(@records, @taken_indexes)
-
-    @taken_indexes[@records[index].layout.kind] = index
-  }
 }

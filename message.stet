@@ -8,8 +8,7 @@ pub type Message {
   block: List<u8>,
   records: List<PlacedRecord>,
 
-  // The index of each record that was taken over, by its kind, if there were too many to search.
-  // Otherwise it's empty. Records that were added come after those, and aren't in it.
+  // The index of each record that was taken over, by its kind. Any that were added come after them.
   taken_indexes: Map<u32, Size> = Map(),
 }
   claim @records.size >= 1 and @records[0].at == 0 and not @records[0].is_required_extension

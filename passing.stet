@@ -28,9 +28,11 @@ pub fn Schema.take_over(self, bytes: [u8]) -> Message fails Refusal {
 
   proof follow_link(bytes, 0)
   proof take_the_first(self, bytes, message)
-  var at = first.next
+  var at = first.next, indexes = Map<u32, Size>()
+  indexes[first.kind] = 0
   while at != 0 {
     invariant at == 0 or is_record(bytes, at)
+    invariant indexes.size == message.records.size and are_indexed(message.records, indexes)
     invariant message.has_taken_before(bytes, self, if at == 0 { bytes.size } else { at })
     invariant message.block.size
       <= (if at == 0 { bytes.size } else { at }) + @size_of_kinds_in(message)
@@ -46,7 +48,8 @@ pub fn Schema.take_over(self, bytes: [u8]) -> Message fails Refusal {
     proof repeat_was_taken(self, bytes, message, at)
 
     header = read_header(bytes, at)
-    if message.index_of(header.kind) is not none { fail Refusal.repeated(header.kind) }
+    earlier_index = indexes.put(header.kind, message.records.size)
+    if earlier_index is not none { fail Refusal.repeated(header.kind) }
 
     layout = @layout_or_empty(header.kind)
     size = layout.size_to_keep(bytes[at..at + header.size])
@@ -64,12 +67,12 @@ pub fn Schema.take_over(self, bytes: [u8]) -> Message fails Refusal {
 
     spec before = message
     message.append(record, bytes[at + header_size..at + size])
-    message.index_if_many()
     proof take_a_record(self, bytes, before, message, at)
     proof count_a_kind(self, before, message)
     at = header.next
   }
 
+  message.taken_indexes = indexes
   proof all_are_taken(self, bytes, message)
   message
 }
