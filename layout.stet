@@ -18,15 +18,12 @@ pub type FieldSpec { name: Text, type_name: Text, default: List<u8> }
 // It panics unless a type of your own stores that default as zeros, and reads the 256 patterns in
 // which all of its bytes are equal as 256 different values. An array is judged by its items.
 pub fn field<T: Value>(name: Str, default: T) -> FieldSpec {
-  if not is_stored_as_zeros(default) {
-    panic("the field's type doesn't store its default as zeros")
+  match flaw_of(default) {
+    some(:default_is_not_zeros) => panic("the field's type doesn't store its default as zeros")
+    some(:patterns_read_alike) =>
+      panic("the field's type doesn't keep different patterns of bytes apart")
+    none => FieldSpec { name, type_name: T.type_name(), default: default_bytes(default) }
   }
-
-  if not passes_trial(default) {
-    panic("the field's type doesn't keep different patterns of bytes apart")
-  }
-
-  FieldSpec { name, type_name: T.type_name(), default: default_bytes(default) }
 }
 
 // One version of a kind of record. Its fields follow the header in order, with no padding.

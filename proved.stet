@@ -20,7 +20,7 @@ fn is_stored_faithfully<T: Value + Plain>(value: T, default: T, filler: u8) -> P
 fn can_be_declared<T: Value>(default: T) -> Bool {
   claim result
 
-  paramblock.is_stored_as_zeros(default) and paramblock.passes_trial(default)
+  paramblock.flaw_of(default) is none
 }
 
 // Whatever pattern a peer sends for a float is read exactly, unless it's one of the NaNs, which are

@@ -1,6 +1,29 @@
-// Trying a user's own type on patterns that the other side may send, when a field is declared.
+// Checking a user's own type, when a field of it is declared.
 
 part of paramblock
+
+internal type Flaw = default_is_not_zeros | patterns_read_alike
+
+// Returns why a field can't be declared with this type and default, or none if it can. A `decode`
+// that panics on one of the patterns does so here.
+internal fn flaw_of<T: Value>(default: T) -> Flaw? {
+  if not is_stored_as_zeros(default) { return :default_is_not_zeros }
+
+  var trial = Trial {}
+  if T.stand_trial(default, edit trial) == :failed { :patterns_read_alike } else { none }
+}
+
+// Whether a field's default is written as zeros, over whatever was there, and zeros read as it.
+fn is_stored_as_zeros<T: Value>(default: T) -> Bool {
+  zeros = List.filled(T.width, u8(0))
+  is_written_as_zeros(default, default) and is_written_as_zeros(T.decode(zeros, default), default)
+}
+
+fn is_written_as_zeros<T: Value>(value: T, default: T) -> Bool {
+  var bytes = List.filled(T.width, u8(0xff))
+  value.encode(default, edit bytes)
+  is_zeros(bytes)
+}
 
 // The defaults that one field's items were tried with. Most of an array's are the same, and trying
 // each again would take a long array past the compiler's limit on the steps in a constant.
@@ -8,11 +31,6 @@ type Trial { tried: Set<List<u8>> = Set() }
 
 // `exempt` goes for every default of a type: it's one of the package's own, or has no bytes.
 type Verdict = passed | failed | exempt
-
-internal fn passes_trial<T: Value>(default: T) -> Bool {
-  var trial = Trial {}
-  T.stand_trial(default, edit trial) != :failed
-}
 
 fn Trial.judge<T: Value>(edit self, default: T) -> Verdict {
   if T.width == 0 { return :exempt }

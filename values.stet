@@ -22,9 +22,15 @@ pub trait Value {
   // Writes the value over `width` bytes. It has to write all of them.
   encode(self, default: Self, edit bytes: [u8])
 
-  // How `field` judges the type. Its types are private, so that a user's line can't replace it.
+  // Leave this out for a type of your own. `field` calls it to try the type on patterns of bytes.
+  // To override it, code has to name `Trial` and `Verdict`, which are private. So this package can
+  // exempt its own types, and a user's type can't exempt itself.
   stand_trial(default: Self, edit trial: Trial) -> Verdict { trial.judge(default) }
 }
+
+// Each of the eight number types below overrides `stand_trial` to exempt itself. Their `decode` is
+// a plain XOR, which keeps patterns apart whatever the default, and trying each item would make a
+// long array hundreds of times slower to declare.
 
 u8 is Value {
   width = 1
@@ -138,16 +144,4 @@ fn default_bytes<T: Value>(default: T) -> List<u8> {
   var bytes = List.filled(T.width, u8(0))
   default.encode(T.zero, edit bytes)
   bytes
-}
-
-// Whether a field's default is written as zeros, over whatever was there, and zeros read as it.
-internal fn is_stored_as_zeros<T: Value>(default: T) -> Bool {
-  zeros = List.filled(T.width, u8(0))
-  is_written_as_zeros(default, default) and is_written_as_zeros(T.decode(zeros, default), default)
-}
-
-fn is_written_as_zeros<T: Value>(value: T, default: T) -> Bool {
-  var bytes = List.filled(T.width, u8(0xff))
-  value.encode(default, edit bytes)
-  is_zeros(bytes)
 }
