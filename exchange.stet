@@ -4,31 +4,47 @@
 
 part of paramblock
 
-// The two sides are in the same call, and where both have a kind, one has a later version of the
-// other's layout, or the same one. If the message has unknown bytes, they don't end inside one of
-// the receiver's fields.
-spec fn Schema.agrees_with(self, message: Message) -> Bool {
-  @root.kind == message.records[0].layout.kind and every record in message.records {
-    if @layout_of(record.layout.kind) is some(layout) {
-      (layout.begins_with(record.layout) or record.layout.begins_with(layout))
-        and if record.layout.size < record.size < layout.size {
-          layout.whole_fields_within(record.size) == record.size
-        }
-    }
+// If the schema has this layout's kind, it has a version of the layout.
+spec fn Schema.is_compatible_with(self, layout: Layout) -> Bool {
+  if @layout_of(layout.kind) is some(ours) { ours.is_version_of(layout) }
+}
+
+// That holds for each of a message's layouts.
+spec fn Schema.is_compatible_with_message(self, message: Message) -> Bool {
+  every record in message.records { @is_compatible_with(record.layout) }
+}
+
+// That holds for each of another schema's layouts.
+spec fn Schema.is_compatible_with_schema(self, other: Schema) -> Bool {
+  every kind: u32 {
+    if other.layout_of(kind) is some(layout) { @is_compatible_with(layout) }
   }
+}
+
+// The two sides are compatible, and are in the same call. If the message has unknown bytes, they
+// don't end inside one of the receiver's fields.
+spec fn Schema.agrees_with(self, message: Message) -> Bool {
+  @is_compatible_with_message(message)
+    and @root.kind == message.records[0].layout.kind
+    and every record in message.records {
+      if @layout_of(record.layout.kind) is some(layout)
+          and record.layout.size < record.size < layout.size {
+        layout.whole_fields_within(record.size) == record.size
+      }
+    }
 }
 
 // A request is accepted unless it sets a field or requires an extension that the receiver lacks.
 internal fn send(request: Message, receiver: Schema) fails Refusal {
   claim if receiver.agrees_with(request) {
-    succeeds == every record in request.records { receiver.can_take(request, record) }
+    succeeds == every record in request.records { receiver.can_accept(request, record) }
   }
 
   proof request_is_accepted(receiver, request)
   _ = receiver.read(request.bytes())
 }
 
-spec fn Schema.can_take(self, request: Message, record: PlacedRecord) -> Bool {
+spec fn Schema.can_accept(self, request: Message, record: PlacedRecord) -> Bool {
   layout = @layout_of(record.layout.kind) else return not record.is_required_extension
   request.known_fields_fit(record, layout.size)
     and not request.sets_unknown_from(record, layout.size)
@@ -59,20 +75,10 @@ internal fn is_read_as_set<T: Value + Plain>(
   )
 }
 
-// Where two schemas both have a kind, one has a later version of the other's layout, or the same
-// one.
-spec fn Schema.shares_versions_with(self, other: Schema) -> Bool {
-  every kind: u32 {
-    if @layout_of(kind) is some(ours) and other.layout_of(kind) is some(theirs) {
-      ours.begins_with(theirs) or theirs.begins_with(ours)
-    }
-  }
-}
-
 // The next receiver accepts a block that's passed on just when it would accept the original.
 internal fn is_accepted_alike(bytes: [u8], wrapper: Schema, receiver: Schema) -> ProofOnly<Bool>
     fails Refusal {
-  claim if succeeds and receiver.shares_versions_with(wrapper) { result }
+  claim if succeeds and receiver.is_compatible_with_schema(wrapper) { result }
 
   passed = wrapper.take_over(bytes)
   was_accepted = can_read(receiver, bytes)
@@ -96,7 +102,7 @@ internal fn is_read_alike<T: Value + Plain>(
   field: Field<T>,
 ) -> ProofOnly<Bool> fails Refusal {
   require layout.kind == field.kind
-  claim if succeeds and receiver.shares_versions_with(wrapper) { result }
+  claim if succeeds and receiver.is_compatible_with_schema(wrapper) { result }
 
   passed = wrapper.take_over(bytes)
   original = receiver.read(bytes)
@@ -115,19 +121,9 @@ internal fn is_read_alike<T: Value + Plain>(
   proof_only(if before.layout.has_field(field) { is_held_alike and identical(seen, sent) })
 }
 
-// Where the schema has one of the message's kinds, one has a later version of the other's layout,
-// or the same one.
-spec fn Schema.has_versions_of(self, message: Message) -> Bool {
-  every record in message.records {
-    if @layout_of(record.layout.kind) is some(layout) {
-      layout.begins_with(record.layout) or record.layout.begins_with(layout)
-    }
-  }
-}
-
 // A receiver accepts a short form just when it would accept the usual block.
 internal fn is_short_form_accepted_alike(message: Message, receiver: Schema) -> ProofOnly<Bool> {
-  claim if receiver.has_versions_of(message) { result }
+  claim if receiver.is_compatible_with_message(message) { result }
 
   short = message.short_form()
   was_accepted = can_read(receiver, message.bytes())

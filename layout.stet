@@ -118,8 +118,13 @@ pub fn Layout.followed_by(self, fields: [FieldSpec]) -> Layout fails LayoutError
 
 spec fn Layout.begins_with(self, earlier: Layout) -> Bool { earlier.fields.is_prefix_of(@fields) }
 
-// Whether one of two layouts of a kind begins with the other, going by their fingerprints.
-fn Layout.is_version_of(self, other: Layout) -> Bool {
+// Two layouts of a kind are versions of each other if one begins with all of the other's fields.
+spec fn Layout.is_version_of(self, other: Layout) -> Bool {
+  @begins_with(other) or other.begins_with(self)
+}
+
+// The quick test of that at run time, which goes by fingerprints.
+fn Layout.looks_like_version_of(self, other: Layout) -> Bool {
   shared = min(@fields.size, other.fields.size)
   shared == 0 or @fields[shared - 1].fingerprint == other.fields[shared - 1].fingerprint
 }

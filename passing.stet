@@ -38,7 +38,7 @@ pub fn Schema.take_over(self, bytes: [u8]) -> Message fails Refusal {
       <= (if at == 0 { bytes.size } else { at }) + @size_of_kinds_in(message)
     invariant every earlier: Int {
       if is_record(bytes, earlier) and (at == 0 or earlier < at) {
-        @can_take_record(bytes, earlier)
+        @can_take_over_record(bytes, earlier)
       }
     }
 
@@ -79,12 +79,12 @@ pub fn Schema.take_over(self, bytes: [u8]) -> Message fails Refusal {
 
 spec fn Schema.can_take_over(self, block: [u8]) -> Bool {
   block.size <= 16_777_216 and kind_at(block, 0) == @root.kind and every at: Int {
-    if is_record(block, at) { @can_take_record(block, at) }
+    if is_record(block, at) { @can_take_over_record(block, at) }
   }
 }
 
 // Any kind may come once, so long as the record doesn't end inside a known field that's set.
-spec fn Schema.can_take_record(self, block: [u8], at: Int) -> Bool {
+spec fn Schema.can_take_over_record(self, block: [u8], at: Int) -> Bool {
   0 <= at
     and has_sound_header(block, at)
     and is_first_of_its_kind(block, at)

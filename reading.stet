@@ -95,7 +95,7 @@ pub fn Block.extension(self, layout: Layout) -> Record? {
   }
 
   claim never panics except [not_in_schema]
-  claim if @schema.layout_of(layout.kind) is some(ours) and ours.is_version_of(layout) {
+  claim if @schema.layout_of(layout.kind) is some(ours) and ours.looks_like_version_of(layout) {
     not_in_schema never called
   }
 
@@ -103,7 +103,7 @@ pub fn Block.extension(self, layout: Layout) -> Record? {
   claim terminates
 
   known = @schema.layout_of(layout.kind) else not_in_schema()
-  if not known.is_version_of(layout) { not_in_schema() }
+  if not known.looks_like_version_of(layout) { not_in_schema() }
   @record_at(try find_record(@bytes, layout.kind), known)
 }
 

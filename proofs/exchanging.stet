@@ -10,7 +10,7 @@ proof fn versions_share_ends(earlier: Layout, later: Layout) {
 
 proof fn record_is_accepted(receiver: Schema, request: Message, record: PlacedRecord) {
   require receiver.agrees_with(request), request.records.has(record)
-  claim receiver.accepts_record(request.block, record.at) == receiver.can_take(request, record)
+  claim receiver.accepts_record(request.block, record.at) == receiver.can_accept(request, record)
 
   message_is_a_chain(request)
   if receiver.layout_of(record.layout.kind) is some(layout) {
@@ -22,13 +22,13 @@ proof fn record_is_accepted(receiver: Schema, request: Message, record: PlacedRe
 proof fn request_is_accepted(receiver: Schema, request: Message) {
   claim if receiver.agrees_with(request) {
     receiver.accepts(request.block)
-      == every record in request.records { receiver.can_take(request, record) }
+      == every record in request.records { receiver.can_accept(request, record) }
   }
 
   message_is_a_chain(request)
   if receiver.agrees_with(request) {
     prove every record in request.records {
-      receiver.accepts_record(request.block, record.at) == receiver.can_take(request, record)
+      receiver.accepts_record(request.block, record.at) == receiver.can_accept(request, record)
     } by {
       record_is_accepted(receiver, request, record)
     }

@@ -96,7 +96,7 @@ proof fn count_a_kind(schema: Schema, before: Message, after: Message) {
 }
 
 proof fn copy_has_the_same_fields(block: [u8], at: Int, wrapper: Schema, receiver: Schema) {
-  require receiver.shares_versions_with(wrapper), has_sound_header(block, at)
+  require receiver.is_compatible_with_schema(wrapper), has_sound_header(block, at)
 
   spec kept = wrapper.size_kept_at(block, at)
   claim 16 <= kept <= size_at(block, at)
@@ -125,7 +125,7 @@ proof fn copy_is_accepted_alike(
   record: PlacedRecord,
   receiver: Schema,
 ) {
-  require receiver.shares_versions_with(wrapper), wrapper.can_take_record(block, at)
+  require receiver.is_compatible_with_schema(wrapper), wrapper.can_take_over_record(block, at)
   require passed.records.has(record), passed.is_copy_of(record, block, at, wrapper)
   require at != 0 or kind_at(block, 0) == receiver.root.kind
   claim receiver.accepts_record(passed.block, record.at) == receiver.accepts_record(block, at)
@@ -139,7 +139,7 @@ proof fn copy_is_accepted_alike(
 
 proof fn passed_is_accepted_alike(block: [u8], wrapper: Schema, passed: Message, receiver: Schema) {
   require wrapper.can_take_over(block), passed.is_taken_from(block, wrapper)
-  claim if receiver.shares_versions_with(wrapper) {
+  claim if receiver.is_compatible_with_schema(wrapper) {
     receiver.accepts(passed.block) == receiver.accepts(block)
   }
 
@@ -152,7 +152,7 @@ proof fn passed_is_accepted_alike(block: [u8], wrapper: Schema, passed: Message,
     }
   }
 
-  if receiver.shares_versions_with(wrapper) and receiver.root.kind == wrapper.root.kind {
+  if receiver.is_compatible_with_schema(wrapper) and receiver.root.kind == wrapper.root.kind {
     prove every at in 0..block.size, record in passed.records {
       if is_record(block, at) and kind_at(block, at) == record.layout.kind {
         receiver.accepts_record(passed.block, record.at) == receiver.accepts_record(block, at)
@@ -201,7 +201,8 @@ proof fn view_is_passed(
 ) {
   require wrapper.can_take_over(block), passed.is_taken_from(block, wrapper)
   require before.is_in(block), after.is_in(passed.block), after.kind == before.kind
-  require receiver.layout_of(before.kind) == before.layout, receiver.shares_versions_with(wrapper)
+  require receiver.layout_of(before.kind) == before.layout,
+    receiver.is_compatible_with_schema(wrapper)
   claim before.layout.sees_alike(before, after)
 
   message_is_a_chain(passed)
@@ -230,14 +231,14 @@ proof fn field_is_passed<T: Value + Plain>(
   require before.is_in(block), after.is_in(passed.block), after.kind == before.kind
   require receiver.layout_of(before.kind) == before.layout
 
-  claim if receiver.shares_versions_with(wrapper) and before.layout.has_field(field) {
+  claim if receiver.is_compatible_with_schema(wrapper) and before.layout.has_field(field) {
     (end <= after.bytes.size) == (end <= before.bytes.size)
       and if end <= after.bytes.size {
         after.bytes[field.offset..end] == before.bytes[field.offset..end]
       }
   }
 
-  if receiver.shares_versions_with(wrapper) {
+  if receiver.is_compatible_with_schema(wrapper) {
     view_is_passed(block, wrapper, passed, receiver, before, after)
   }
 }

@@ -69,7 +69,7 @@ proof fn only_zeros_are_cut(message: Message, record: PlacedRecord) {
 
 // A cut at the end of one of a layout's fields doesn't split a field of any other version.
 proof fn cut_splits_no_field(ours: Layout, theirs: Layout, size: RecordSize) {
-  require ours.begins_with(theirs) or theirs.begins_with(ours)
+  require ours.is_version_of(theirs)
   require ours.whole_fields_within(size) == size
   claim theirs.whole_fields_within(size) == min(size, theirs.size)
 }
@@ -81,7 +81,7 @@ proof fn short_copy_is_accepted_alike(
   at: Int,
   receiver: Schema,
 ) {
-  require receiver.has_versions_of(message), message.is_short_copy(record, block, at)
+  require receiver.is_compatible_with_message(message), message.is_short_copy(record, block, at)
   require 0 <= at, has_sound_header(block, at), is_first_of_its_kind(block, at)
   claim receiver.accepts_record(block, at) == receiver.accepts_record(message.block, record.at)
 
@@ -98,14 +98,14 @@ proof fn short_copy_is_accepted_alike(
 
 proof fn short_form_is_accepted_alike(message: Message, block: [u8], receiver: Schema) {
   require message.is_shortened_to(block, message.records.size)
-  claim if receiver.has_versions_of(message) {
+  claim if receiver.is_compatible_with_message(message) {
     receiver.accepts(block) == receiver.accepts(message.block)
   }
 
   message_is_a_chain(message)
   short_form_is_a_chain(message, block)
   prove kind_at(block, message.short_start(0)) == message.records[0].layout.kind
-  if receiver.has_versions_of(message) {
+  if receiver.is_compatible_with_message(message) {
     prove every i, record in message.records {
       receiver.accepts_record(block, message.short_start(i))
         == receiver.accepts_record(message.block, record.at)

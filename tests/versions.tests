@@ -187,8 +187,8 @@ test "a caller can read a reply, which has all that's required, and is whole if 
     return
   }
 
-  if records.first_where(record => record.loses_a_required_setting()) is some(short) {
-    reason = "record kind {short.kind} is required but has no room for a field that's set"
+  if records.first_where(record => record.loses_a_required_setting()) is some(first) {
+    reason = "record kind {first.kind} is required but has no room for a field that's set"
     expect answer.reply_into(edit space) fails refusal and "{refusal}" == reason
     expect space == receiver_schema(records).blank()
     return
@@ -315,10 +315,10 @@ test "a wrapper's reply has all of a record's unknown fields or none, and says w
   (answer, passed) = pass_through(histories, wrapper)
   records = passed.map(each => each.record)
   var space = receiver_schema(records).blank()
-  short = passed[1..].first_where(each => each.record.is_required and each.is_trimmed())
+  without_room = passed[1..].first_where(each => each.record.is_required and each.is_trimmed())
   if has_unknown_required(records) {
     expect answer.reply_into(edit space) fails :not_offered(_)
-  } else if short is some(first) {
+  } else if without_room is some(first) {
     expect answer.reply_into(edit space) fails :no_room(kind) and kind == first.record.kind
   } else {
     expect (answer.reply_into(edit space) == :trimmed) == passed.any(each => each.is_trimmed())
