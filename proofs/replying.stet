@@ -47,6 +47,8 @@ proof fn answer_a_record(
   }
 
   prove link_at(after, at) == link_at(before, at) and message.leaves_header(offer, after, at)
+
+  // Each earlier answer links to the next, and the last of them links to this one.
   prove every earlier in 0..at {
     if message.answers(offer, earlier) { message.links_to_next_answer(offer, after, earlier) }
   }

@@ -42,6 +42,7 @@ proof fn short_form_is_a_chain(message: Message, block: [u8]) {
       and kind_at(block, message.short_start(i)) == record.layout.kind
   }
 
+  // No kind comes twice, since none does in the message.
   prove every i in 0..message.records.size, j in 0..message.records.size {
     if i != j {
       kind_at(block, message.short_start(i)) != kind_at(block, message.short_start(j))
